@@ -29,12 +29,16 @@ pub spec fn flies(course: [Crossing], altitudes: [Altitude]) -> Bool {
 
 // ## Windows
 
+pub spec fn clears_floors(course: [Crossing], altitudes: [Altitude]) -> Bool {
+  is_descent(course, altitudes) and every i in 0..course.size { altitudes[i] >= course[i].floor }
+}
+
 // The lowest descent that stays at or above every floor. It ignores the ceilings.
 pub fn lowest_descent(course: [Crossing]) -> List<Altitude> {
   claim is_descent(course, result)
   claim every i in 0..course.size { result[i] >= course[i].floor }
   claim every other: List<Altitude> {
-    if flies(course, other) {
+    if clears_floors(course, other) {
       every i in 0..course.size { result[i] <= other[i] }
     }
   }

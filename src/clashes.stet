@@ -1,0 +1,96 @@
+// Finds the pairs of restrictions that make a course impossible, however far apart they are.
+
+import ./descent { Altitude, Crossing, flies, is_descent }
+
+part proofs/clashes
+
+// A floor and a ceiling that no aircraft of the class could both meet. If the floor comes first, it
+// can't descend in time, and otherwise it would have to climb.
+pub data Clash {
+  floor_at: Int,
+  ceiling_at: Int,
+  shortfall: Int,  // How many feet closer the two would have to be.
+}
+
+// The most feet by which an aircraft can be lower at point `to` than at point `from`.
+pub spec fn reach(course: [Crossing], from: Int, to: Int) -> Int {
+  if 0 <= from < to < course.size {
+    course[from + 1..to + 1].sum(crossing => crossing.max_drop)
+  } else {
+    0
+  }
+}
+
+pub spec fn shortfall(course: [Crossing], floor_at: Int, ceiling_at: Int) -> Int {
+  if not (0 <= floor_at < course.size and 0 <= ceiling_at < course.size) { return 0 }
+  course[floor_at].floor - course[ceiling_at].ceiling - reach(course, floor_at, ceiling_at)
+}
+
+// Returns every clash, with the worst first.
+pub fn find(course: [Crossing]) -> List<Clash> {
+  claim every clash in result {
+    clash.shortfall > 0 and clash.shortfall == shortfall(course, clash.floor_at, clash.ceiling_at)
+  }
+
+  claim every floor_at in 0..course.size {
+    every ceiling_at in 0..course.size {
+      if shortfall(course, floor_at, ceiling_at) > 0 {
+        result.any(clash => clash.floor_at == floor_at and clash.ceiling_at == ceiling_at)
+      }
+    }
+  }
+
+  var found = List<Clash>()
+  for floor_at in 0..course.size { found.append(clashes_of_floor(course, floor_at)) }
+  found.sort_by(clash => -clash.shortfall)
+  found
+}
+
+fn clashes_of_floor(course: [Crossing], floor_at: Int) -> List<Clash> {
+  require 0 <= floor_at < course.size
+  claim every clash in result {
+    clash.shortfall > 0 and clash.shortfall == shortfall(course, clash.floor_at, clash.ceiling_at)
+  }
+
+  claim every ceiling_at in 0..course.size {
+    if shortfall(course, floor_at, ceiling_at) > 0 {
+      result.any(clash => clash.floor_at == floor_at and clash.ceiling_at == ceiling_at)
+    }
+  }
+
+  var found = List<Clash>(), lost = 0
+  for ceiling_at, crossing in course {
+    invariant lost == reach(course, floor_at, ceiling_at - 1)
+
+    if ceiling_at > floor_at { lost += crossing.max_drop }
+    excess = course[floor_at].floor - crossing.ceiling - lost
+    if excess > 0 {
+      found.push(Clash { floor_at, ceiling_at, shortfall: excess })
+    }
+  }
+
+  found
+}
+
+// Nobody is sent after a false clash. Every descent misses those two restrictions, by at least the
+// shortfall between them, whatever the other restrictions say.
+pub proof fn each_clash_is_real(course: [Crossing], clash: Clash, altitudes: [Altitude]) {
+  require find(course).has(clash) and is_descent(course, altitudes)
+  claim (course[clash.floor_at].floor - altitudes[clash.floor_at])
+      + (altitudes[clash.ceiling_at] - course[clash.ceiling_at].ceiling)
+    >= clash.shortfall
+
+  descends_within_reach(course, altitudes, clash.floor_at, clash.ceiling_at)
+}
+
+// Nobody is told that a route is impossible without being shown why.
+pub proof fn impossible_course_has_a_clash(course: [Crossing]) {
+  claim if find(course).is_empty() { flies(course, descent.lowest_descent(course)) }
+
+  if find(course).is_empty() {
+    lowest = descent.lowest_descent(course)
+    prove every at in 0..course.size { lowest[at] <= course[at].ceiling } by {
+      clears_ceiling(course, at)
+    }
+  }
+}
