@@ -4,13 +4,39 @@
 // it needs to. This looks for the descent that misses the restrictions by the fewest feet in total,
 // and then moves each restriction that it misses just far enough.
 
-import ./descent { Altitude, Crossing, Drop }
+import ./descent { Altitude, Crossing, Drop, flies, is_descent }
+
+part proofs/relaxation
 
 // `course` is the relaxed one, and `altitudes` flies it.
 pub data Relaxation { course: List<Crossing>, altitudes: List<Altitude>, total_feet: Int }
 
+// `relaxed` has the same legs as `course`, and none of its restrictions is tighter.
+pub spec fn relaxes(relaxed: [Crossing], course: [Crossing]) -> Bool {
+  relaxed.size == course.size and every i in 0..course.size {
+    relaxed[i].max_drop == course[i].max_drop
+      and relaxed[i].floor <= course[i].floor
+      and relaxed[i].ceiling >= course[i].ceiling
+  }
+}
+
+pub spec fn feet_moved(relaxed: [Crossing], course: [Crossing]) -> Int {
+  if relaxed.size != course.size { return 0 }
+  range_list(0, course.size).sum(i => {
+    (course[i].floor - relaxed[i].floor).abs() + (course[i].ceiling - relaxed[i].ceiling).abs()
+  })
+}
+
 // A flyable course is returned as it is.
 pub fn smallest(course: [Crossing]) -> Relaxation {
+  claim relaxes(result.course, course) and flies(result.course, result.altitudes)
+  claim result.total_feet == feet_moved(result.course, course)
+  claim every other: Relaxation {
+    if relaxes(other.course, course) and flies(other.course, other.altitudes) {
+      result.total_feet <= feet_moved(other.course, course)
+    }
+  }
+
   altitudes = closest_descent(course)
   relaxed = List.filled_by(course.size, i => Crossing {
     floor: min(course[i].floor, altitudes[i]),
@@ -20,7 +46,18 @@ pub fn smallest(course: [Crossing]) -> Relaxation {
 
   var total_feet = 0
   for i in 0..course.size {
+    invariant total_feet == missed(course, altitudes, i)
+
     total_feet += (course[i].floor - relaxed[i].floor) + (relaxed[i].ceiling - course[i].ceiling)
+  }
+
+  proof moves_at_least_the_miss(course, relaxed, altitudes)
+  prove every other: Relaxation {
+    if relaxes(other.course, course) and flies(other.course, other.altitudes) {
+      total_feet <= feet_moved(other.course, course)
+    }
+  } by {
+    moves_at_least_the_miss(course, other.course, other.altitudes)
   }
 
   Relaxation { course: relaxed, altitudes, total_feet }
@@ -28,17 +65,47 @@ pub fn smallest(course: [Crossing]) -> Relaxation {
 
 // The descent that misses the restrictions by the fewest feet in total.
 fn closest_descent(course: [Crossing]) -> List<Altitude> {
+  claim is_descent(course, result)
+  claim every other: List<Altitude> {
+    if is_descent(course, other) {
+      missed(course, result, course.size) <= missed(course, other, course.size)
+    }
+  }
+
   var altitudes = List<Altitude>(), cost = Cost {}
-  for crossing in course {
+  spec var costs: [Cost] = [cost]
+  for at, crossing in course {
+    invariant altitudes.size == at and costs.size == at + 1 and costs[at] == cost
+    invariant costs[0] == Cost {}
+    invariant every i in 0..at { altitudes[i] == costs[i + 1].best }
+    invariant every i in 0..at { follows(costs[i], course[i], costs[i + 1]) }
+
+    spec before = cost
     cost.fly_leg(crossing.max_drop)
     cost.add_floor(crossing.floor)
     cost.add_ceiling(crossing.ceiling)
     altitudes.push(cost.best)
+    prove follows(before, crossing, cost)
+    spec costs = costs + [cost]
   }
 
   // Going backward, cross each point as near to its best altitude as the next point allows.
   for i in reverse 1..course.size {
+    invariant altitudes.size == course.size
+    invariant every k in 0..i - 1 { altitudes[k] == costs[k + 1].best }
+    invariant if course.size > 0 { altitudes[course.size - 1] == cost.best }
+    invariant every k in i..course.size {
+      altitudes[k - 1] == best_start(costs[k], course[k].max_drop, altitudes[k])
+    }
+
     altitudes[i - 1] = max(altitudes[i], min(altitudes[i - 1], altitudes[i] + course[i].max_drop))
+  }
+
+  proof traced_descent_costs_the_least(course, costs, altitudes)
+  prove every other: List<Altitude> {
+    if is_descent(course, other) { cost.least <= missed(course, other, course.size) }
+  } by {
+    no_descent_costs_less(course, costs, other, course.size)
   }
 
   altitudes
@@ -48,13 +115,31 @@ fn closest_descent(course: [Crossing]) -> List<Altitude> {
 // the aircraft could cross the current point. That's `least` at `best`. Elsewhere, add how far the
 // altitude is below each of `floors` and above each of `ceilings`.
 type Cost { least: Int = 0, best: Altitude = 0, floors: List<Int> = [], ceilings: List<Int> = [] }
+  claim every floor in @floors { floor <= @best }
+  claim every ceiling in @ceilings { ceiling >= @best }
 
 // A leg lets the aircraft get further below each floor at no cost, but no higher above a ceiling.
-fn Cost.fly_leg(edit self, max_drop: Drop) { @floors = @floors.map(floor => floor - max_drop) }
+fn Cost.fly_leg(edit self, max_drop: Drop) {
+  claim every altitude: Altitude {
+    @at(altitude) == (old self).at(best_start(old self, max_drop, altitude))
+  }
+
+  claim every start: Altitude {
+    every end: Altitude {
+      if 0 <= start - end <= max_drop { @at(end) <= (old self).at(start) }
+    }
+  }
+
+  @floors = @floors.map(floor => floor - max_drop)
+}
 
 // If the floor is above the lowest ceiling, the gap between them is missed whatever the altitude.
 // So that's added to `least`, and the two change places.
 fn Cost.add_floor(edit self, floor: Altitude) {
+  claim every altitude: Altitude {
+    @at(altitude) == (old self).at(altitude) + max(floor - altitude, 0)
+  }
+
   if @ceilings.find_min_by(each => each) is some(at) and @ceilings[at] < floor {
     ceiling = @ceilings[at]
     @least += floor - ceiling
@@ -69,6 +154,10 @@ fn Cost.add_floor(edit self, floor: Altitude) {
 
 // This mirrors `add_floor`.
 fn Cost.add_ceiling(edit self, ceiling: Altitude) {
+  claim every altitude: Altitude {
+    @at(altitude) == (old self).at(altitude) + max(altitude - ceiling, 0)
+  }
+
   if @floors.find_max_by(each => each) is some(at) and @floors[at] > ceiling {
     floor = @floors[at]
     @least += floor - ceiling
