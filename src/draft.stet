@@ -1,0 +1,135 @@
+// An arrival as a designer enters it, and what one of its routes asks of an aircraft class.
+
+import json { Json }
+import ./descent { Altitude, Crossing, Drop, max_altitude, min_altitude }
+
+pub const max_points = 200
+pub const max_classes = 20
+
+// The name of a point or a class. It can go in a URL as it is.
+pub type Name = Text where is_name(it), "must be 1 to 32 letters, digits, hyphens or underscores"
+
+fn is_name(text: Str) -> Bool {
+  1 <= text.size <= 32 and text.bytes.all(c => c.is_letter() or c.is_digit() or c is '-' | '_')
+}
+
+pub type Miles = Decimal(2)
+pub type Distance = Miles where 0.01 <= it <= 10_000
+pub type FeetPerMile = Int where 0 <= it <= 10_000
+
+pub data Class { max_descent_ft_per_nm: FeetPerMile }
+
+pub data Leg {
+  distance_nm: Distance,
+  max_descent_ft_per_nm: Map<Name, FeetPerMile> = Map(),  // Replaces a class's limit on this leg.
+}
+
+pub data Point {
+  lowest_ft: Altitude? = none,
+  highest_ft: Altitude? = none,
+  legs_to: Map<Name, Leg> = Map(),
+}
+  where (lowest_ft else min_altitude) <= (highest_ft else max_altitude),
+    "has a lowest_ft that's above its highest_ft"
+
+pub type Classes = Map<Name, Class> where 1 <= it.size <= max_classes, "must have 1 to 20 classes"
+pub type Points = Map<Name, Point> where 2 <= it.size <= max_points, "must have 2 to 200 points"
+
+pub data Draft { classes: Classes, points: Points }
+pub Draft is Json { is_saved = true }
+
+// ## What it means to fly a route
+// These use the designer's own numbers, with nothing rounded.
+
+pub spec fn can_fly(draft: Draft, route: [Name], class: Name, altitudes: [Altitude]) -> Bool {
+  altitudes.size == route.size
+    and (every i in 0..route.size { can_cross(draft, route[i], altitudes[i]) })
+    and every i in 1..route.size {
+      can_lose(draft, route[i - 1], route[i], class, altitudes[i - 1] - altitudes[i])
+    }
+}
+
+spec fn can_cross(draft: Draft, name: Name, altitude: Int) -> Bool {
+  point = draft.points.get(name) else return false
+  if point.lowest_ft is some(lowest) and altitude < lowest { return false }
+  if point.highest_ft is some(highest) and altitude > highest { return false }
+  true
+}
+
+spec fn can_lose(draft: Draft, from: Name, to: Name, class: Name, feet: Int) -> Bool {
+  0 <= feet * 100 <= hundredths_of_drop(draft, from, to, class)
+}
+
+// The distance times the descent limit, in hundredths of a foot. It's negative if the draft has no
+// such leg or class.
+spec fn hundredths_of_drop(draft: Draft, from: Name, to: Name, class: Name) -> Int {
+  leg = leg_between(draft, from, to) else return -1
+  usual = draft.classes.get(class) else return -1
+  leg.distance_nm.units * (leg.max_descent_ft_per_nm.get(class) else usual.max_descent_ft_per_nm)
+}
+
+spec fn leg_between(draft: Draft, from: Name, to: Name) -> Leg? {
+  point = try draft.points.get(from)
+  point.legs_to.get(to)
+}
+
+// ## Courses
+
+// What this route asks of this class. Both have to be the draft's own.
+pub fn Draft.course(self, route: [Name], class: Name) -> List<Crossing> {
+  claim result.size == route.size
+  claim every altitudes: List<Altitude> {
+    descent.flies(result, altitudes) == can_fly(self, route, class, altitudes)
+  }
+
+  claim every i, crossing in result {
+    crossing.floor == (@points.get(route[i])?.lowest_ft else min_altitude)
+      and crossing.ceiling == (@points.get(route[i])?.highest_ft else max_altitude)
+      and crossing.max_drop
+        == if i == 0 {
+          0
+        } else {
+          hundredths_of_drop(self, route[i - 1], route[i], class) / 100
+        }
+  }
+
+  List.filled_by(route.size, i => {
+    point = @point(route[i])
+    Crossing {
+      floor: point.lowest_ft else min_altitude,
+      ceiling: point.highest_ft else max_altitude,
+      max_drop: if i == 0 { 0 } else { @max_drop(route[i - 1], route[i], class) },
+    }
+  })
+}
+
+pub fn Draft.point(self, name: Name) -> read Point {
+  @points.get(name) else panic("a route only has the draft's points")
+}
+
+// Altitudes are whole feet, so a part of a foot is of no use, and can't be saved for the next leg.
+fn Draft.max_drop(self, from: Name, to: Name, class: Name) -> Drop {
+  leg = @point(from).legs_to.get(to) else panic("a route only has the draft's legs")
+  usual = @classes.get(class) else panic("the class is one of the draft's")
+  limit = leg.max_descent_ft_per_nm.get(class) else usual.max_descent_ft_per_nm
+  leg.distance_nm.units * limit / 100
+}
+
+// A route's windows, clashes and relaxation are worked out from its course alone. That's the same
+// in any two drafts that agree on the route's own points and legs, whatever their other branches
+// have.
+pub proof fn other_branches_are_ignored(a: Draft, b: Draft, route: [Name], class: Name) {
+  require a.classes.get(class) == b.classes.get(class)
+  require every name in route {
+    a.points.get(name)?.lowest_ft == b.points.get(name)?.lowest_ft
+      and a.points.get(name)?.highest_ft == b.points.get(name)?.highest_ft
+  }
+
+  require every i in 1..route.size {
+    identical(leg_between(a, route[i - 1], route[i]), leg_between(b, route[i - 1], route[i]))
+  }
+
+  claim if a.course(route, class) returns in_a and b.course(route, class) returns in_b {
+    in_a == in_b
+  }
+}
