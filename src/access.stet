@@ -1,12 +1,14 @@
 // Who is calling, and which tables they may read or write. A statement takes each table from one of
 // these functions, and those that allow a write ask for a caller who may make it.
 
+import error
 import json { Json }
 import keys
 import sql { Row }
 import server/auth
-import server/http { Staff }
+import server/http { SignedIn, Staff }
 import server/tables
+import server/verbs
 
 // ## Callers
 
@@ -16,6 +18,21 @@ pub Role is Json
 pub Role is Row
 
 pub type Admin = Staff<Text>
+
+pub check Designer { pub readonly id: Int }
+
+pub Designer is verbs.Caller<Text> {
+  checks = ["designer"]
+  fn admit(take by: SignedIn<Text>, _given: (), edit _tx: verbs.NoDatabase) -> Designer {
+    Designer { id: account_in_role(by, :designer) }
+  }
+}
+
+// No role includes another, so that nobody reviews their own draft.
+fn account_in_role(caller: SignedIn<Text>, role: Role) -> Int {
+  if caller.role != Int(role) { fail error.forbidden() }
+  caller.id.to_int() else panic("sign_in names each caller by their account's id")
+}
 
 // The first migration adds this account.
 const admin_id: Str = "1"
@@ -50,3 +67,17 @@ Accounts is tables.OfMember {
 pub fn accounts(admin: Admin) -> sql.Writable<Accounts, sql.Everyone> {
   Accounts.whole().for_staff(admin)
 }
+
+// The whole facility shares its arrivals, so anyone who's signed in may read these.
+
+pub type Arrivals {}
+Arrivals is tables.Shared { name = "arrival" }
+
+pub fn arrivals() -> sql.Rows<Arrivals> { Arrivals.rows().read_only() }
+pub fn arrivals_to_edit(_: Designer) -> sql.Writable<Arrivals, sql.Everyone> { Arrivals.rows() }
+
+pub type Revisions {}
+Revisions is tables.Shared { name = "revision" }
+
+pub fn revisions() -> sql.Rows<Revisions> { Revisions.rows().read_only() }
+pub fn revisions_to_add(_: Designer) -> sql.Writable<Revisions, sql.Everyone> { Revisions.rows() }

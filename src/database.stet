@@ -1,5 +1,6 @@
 // The tables, and the rules that the database keeps about them.
 import server/db
+import server/db_rules
 import server/idempotency_sql
 
 pub type Migrations {}
@@ -22,5 +23,23 @@ pub Migrations is db.Schema {
         insert into account (name, role) values ('admin', 'admin')
         """,
     ),
+    db.step(
+      "create_arrival",
+      """
+        create table arrival (
+          id bigserial primary key,
+          name text not null,
+          latest_revision bigint not null);
+        create table revision (
+          arrival_id bigint not null references arrival,
+          number bigint not null,
+          draft json not null,
+          designer_id bigint not null references account,
+          saved_at timestamptz not null default now(),
+          primary key (arrival_id, number))
+        """,
+    ),
+    db_rules.on_update("revision_is_final", "revision", "false"),
+    db_rules.on_delete("revision_is_kept", "revision", "false"),
   ]
 }

@@ -2,8 +2,10 @@
 import json
 import keys { FakeKeys }
 import server/db { Schema }
-import server/scenarios { TestClient, anonymous, as_user }
+import server/scenarios { Reply, TestClient, anonymous, as_user, kill, start }
 import server/test_db
+import ./samples { harbor }
+import ./draft
 
 with scenarios
 
@@ -37,5 +39,77 @@ test "only an admin adds accounts" {
     expect add_account("ray", :reviewer).post("/accounts", body).status() == 403
     expect add_account("ada", :admin).post("/accounts", body).status() == 201
     expect admin().post("/accounts", `{"name": "eve", "role": "pilot"}`).status() == 400
+  })
+}
+
+// ## Arrivals
+
+fn add_arrival(client: TestClient, draft: Str) -> Reply {
+  client.post("/arrivals", "\{\"name\": \"Harbor One\", \"draft\": {draft}}")
+}
+
+test "a designer's draft is saved for everyone to read, and outlasts a restart" {
+  with_server(() => {
+    (dee, ray) = (add_account("dee", :designer), add_account("ray", :reviewer))
+    saved = add_arrival(dee, harbor)
+    expect saved.status() == 201 and saved.body == `{"arrival":1,"revision":1,"route_count":4}`
+
+    kill()
+    start([])
+    expect ray.get("/arrivals").json_at("items")
+      == `[{"id":1,"name":"Harbor One","latest_revision":1}]`
+    shown = ray.get("/arrivals/1/revisions/1")
+    expect shown.int_at("designer_id") == 2
+    expect json.decode<draft.Draft>(shown.json_at("draft")) == json.decode<draft.Draft>(harbor)
+    expect ray.get(each("/arrivals/1/revisions/2", "/arrivals/2/revisions/1")).status() == 404
+  })
+}
+
+test "only a designer saves a draft" {
+  with_server(() => {
+    expect add_arrival(anonymous(), harbor).status() == 401
+    expect add_arrival(add_account("ray", :reviewer), harbor).status() == 403
+    expect add_arrival(admin(), harbor).status() == 403
+  })
+}
+
+test "a flawed draft is refused with the place to look, and nothing is saved" {
+  with_server(() => {
+    dee = add_account("dee", :designer)
+    for (good, bad, field) in [
+      (`"RW27": {"dist`, `"RW72": {"dist`, "draft.points.MERGE.legs_to.RW72"),
+      (`"RW27": {"dist`, `"MERGE": {"dist`, "draft.points.MERGE"),
+      (`"NORTH":`, `"LONE": {}, "NORTH":`, "draft.points.LONE"),
+      ("9000", "12001", "draft.points.WEST"),
+      ("highest_ft", "highest", "draft.points.WEST.highest"),
+      ("12.5", "0", "draft.points.WEST.legs_to.MERGE.distance_nm"),
+      (
+        "12.5",
+        `12.5, "max_descent_ft_per_nm": {"JET": 1}`,
+        "draft.points.WEST.legs_to.MERGE.max_descent_ft_per_nm.JET",
+      ),
+    ] {
+      refused = add_arrival(dee, harbor.replace(good, bad))
+      expect refused.status() == 400 and refused.text_at("field") == field
+    }
+
+    expect dee.get("/arrivals").int_at("items.size") == 0
+  })
+}
+
+test "a name with a character that the database can't hold is the caller's mistake" {
+  with_server(() => {
+    body = "\{\"name\": \"a\\u0000b\", \"draft\": {harbor}}"
+    expect add_account("dee", :designer).post("/arrivals", body).status() == 400
+  })
+}
+
+// This runs many times, and loses a different reply inside `simulate` each time.
+test "a retry doesn't save a draft twice, even if a reply is lost" {
+  with_server(() => {
+    dee = add_account("dee", :designer).with_header("idempotency-key", "k")
+    _ = simulate(only: [:lost_reply], () => add_arrival(dee, harbor))
+    expect add_arrival(dee, harbor).status() == 201
+    expect dee.get("/arrivals").int_at("items.size") == 1
   })
 }

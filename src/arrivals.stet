@@ -1,0 +1,91 @@
+// Designers save arrivals. Each draft is kept as a numbered revision, which never changes.
+import error
+import json { Json }
+import sql { Row }
+import server/db { Page, Tx }
+import server/http { Created, SignedIn }
+import server/owned
+import server/row
+import server/verbs { Verbs }
+import ./access { Designer }
+import ./draft { Draft }
+import ./routes { Flaw }
+
+pub fn add_routes(edit router: http.Router<Text>) {
+  router.read("GET /arrivals", list_arrivals)
+  router.change("POST /arrivals", add_arrival)
+  router.read("GET /arrivals/:arrival/revisions/:revision", show_revision)
+}
+
+data Arrival is Json, Row { id: Int, name: Text, latest_revision: Int }
+
+fn list_arrivals(_: SignedIn<Text>, paging: owned.Wanted<100>) -> Page<Arrival> {
+  db.page<Arrival>(access.arrivals(), "id", paging.page())
+}
+
+type Title = Text where 1 <= it.char_count() <= 100
+data NewArrival is Json { name: Title, draft: Draft }
+data Saved is Json { arrival: Int, revision: Int, route_count: Int }
+
+fn add_arrival(designer: Designer, edit tx: Tx, new: NewArrival) -> Created<Saved> {
+  arrival = row.required(tx.execute_one<Int>("""
+    insert into {access.arrivals_to_edit(designer)} (name, latest_revision) values ({new.name}, 1)
+    returning id
+    """))
+
+  Created(save_revision(designer, edit tx, arrival, 1, new.draft))
+}
+
+// A draft with impossible routes is saved, so that it can be reviewed. One with a flaw isn't.
+fn save_revision(
+  designer: Designer,
+  edit tx: Tx,
+  arrival: Int,
+  number: Int,
+  draft: Draft,
+) -> Saved {
+  found = routes.all(draft) catch flaw { fail refusal(flaw) }
+  tx.execute("""
+    insert into {access.revisions_to_add(designer)} (arrival_id, number, draft, designer_id)
+    values ({arrival}, {number}, {json.AsText(draft)}, {designer.id})
+    """)
+
+  Saved { arrival, revision: number, route_count: found.size }
+}
+
+fn refusal(flaw: Flaw) -> error.Error {
+  match flaw {
+    :unknown_point(from, to) => error.with_field(
+      error.bad_request("isn't one of the draft's points", code: "unknown_point"),
+      "draft.points.{from}.legs_to.{to}",
+    )
+    :unknown_class(from, to, class) => error.with_field(
+      error.bad_request("isn't one of the draft's classes", code: "unknown_class"),
+      "draft.points.{from}.legs_to.{to}.max_descent_ft_per_nm.{class}",
+    )
+    :unconnected(point) => error.with_field(
+      error.bad_request("isn't on any leg", code: "unconnected"),
+      "draft.points.{point}",
+    )
+    :loops(point) => error.with_field(
+      error.bad_request("is on a loop, or can only be reached from one", code: "loop"),
+      "draft.points.{point}",
+    )
+    :too_many_routes => error.with_field(
+      error.bad_request("make more than 1,000 routes", code: "too_many_routes"),
+      "draft.points",
+    )
+  }
+}
+
+pub data Revision { designer_id: Int, saved_at: Moment, draft: json.AsText<Draft> }
+pub Revision is Json
+pub Revision is Row
+
+fn show_revision(_: SignedIn<Text>, arrival: Int, revision: Int) -> Revision {
+  error.found(
+    db.one<Revision>(
+      "select * from {access.revisions()} where arrival_id = {arrival} and number = {revision}"
+    )
+  )
+}
