@@ -14,6 +14,7 @@ import ./routes { Flaw }
 pub fn add_routes(edit router: http.Router<Text>) {
   router.read("GET /arrivals", list_arrivals)
   router.change("POST /arrivals", add_arrival)
+  router.change("POST /arrivals/:arrival/revisions", revise)
   router.read("GET /arrivals/:arrival/revisions/:revision", show_revision)
 }
 
@@ -34,6 +35,21 @@ fn add_arrival(designer: Designer, edit tx: Tx, new: NewArrival) -> Created<Save
     """))
 
   Created(save_revision(designer, edit tx, arrival, 1, new.draft))
+}
+
+data NewRevision is Json { based_on: Int, draft: Draft }
+
+// The designer says which revision they started from, so they can't undo a colleague's work unseen.
+fn revise(designer: Designer, edit tx: Tx, arrival: Int, new: NewRevision) -> Created<Saved> {
+  arrivals = access.arrivals_to_edit(designer)
+  current = error.found(tx.find_for_update<Arrival>(arrivals, arrival))
+  if new.based_on != current.latest_revision {
+    fail error.conflict("based_on isn't the latest revision", code: "stale_revision")
+  }
+
+  number = current.latest_revision + 1
+  tx.must_change("update {arrivals} set latest_revision = {number} where id = {arrival}")
+  Created(save_revision(designer, edit tx, arrival, number, new.draft))
 }
 
 // A draft with impossible routes is saved, so that it can be reviewed. One with a flaw isn't.

@@ -1,6 +1,8 @@
 // These tests run the real server beside an empty database, on a simulated network and clock.
 import json
 import keys { FakeKeys }
+import sql
+import tasks
 import server/db { Schema }
 import server/scenarios { Reply, TestClient, anonymous, as_user, kill, start }
 import server/test_db
@@ -111,5 +113,53 @@ test "a retry doesn't save a draft twice, even if a reply is lost" {
     _ = simulate(only: [:lost_reply], () => add_arrival(dee, harbor))
     expect add_arrival(dee, harbor).status() == 201
     expect dee.get("/arrivals").int_at("items.size") == 1
+  })
+}
+
+fn revise(client: TestClient, based_on: Int, text: Str) -> Reply {
+  client.post("/arrivals/1/revisions", "\{\"based_on\": {based_on}, \"draft\": {text}}")
+}
+
+test "an edit makes a new revision, and leaves the last as it was" {
+  with_server(() => {
+    dee = add_account("dee", :designer)
+    expect revise(dee, 1, harbor).status() == 404
+    _ = add_arrival(dee, harbor)
+    expect revise(add_account("ray", :reviewer), 1, harbor).status() == 403
+    expect revise(dee, 1, harbor.replace(`"RW27": {"dist`, `"RW72": {"dist`)).status() == 400
+    expect revise(dee, 1, harbor.replace("15000", "14500")).int_at("revision") == 2
+    expect revise(dee, each(1, 3), harbor).text_at("code") == "stale_revision"
+
+    expect dee.get("/arrivals").int_at("items.0.latest_revision") == 2
+    expect dee.get("/arrivals/1/revisions/1").int_at("draft.points.NORTH.lowest_ft") == 15_000
+    expect dee.get("/arrivals/1/revisions/2").int_at("draft.points.NORTH.lowest_ft") == 14_500
+  })
+}
+
+test "when two designers edit one revision at once, one is told of the other" {
+  with_server(() => {
+    designers = [add_account("dee", :designer), add_account("don", :designer)]
+    _ = add_arrival(designers[0], harbor)
+    statuses = tasks.map_index(2, i => revise(designers[i], 1, harbor).status())
+    expect statuses.has(201) and statuses.has(409)
+    expect designers[0].get("/arrivals").int_at("items.0.latest_revision") == 2
+  })
+}
+
+// Sends a statement straight to the database, as a faulty route or another program might.
+fn is_refused(statement: sql.Statement) -> Bool {
+  with db.Pool = db.new_pool(), db.Db = test_db.of_scene() {
+    _ = db.execute(statement) catch _ { return true }
+  }
+
+  false
+}
+
+test "the database refuses to change or delete a revision" {
+  with_server(() => {
+    _ = add_arrival(add_account("dee", :designer), harbor)
+    expect is_refused("update revision set draft = '\{}'")
+    expect is_refused("delete from revision")
+    expect not is_refused("update arrival set name = 'Harbor Two'")
   })
 }
