@@ -99,6 +99,11 @@ pub Revision is Json
 pub Revision is Row
 
 fn show_revision(_: SignedIn<Text>, arrival: Int, revision: Int) -> Revision {
+  find_revision(arrival, revision)
+}
+
+// Fails with 404 if there's none.
+pub fn find_revision(arrival: Int, revision: Int) -> Revision {
   error.found(
     db.one<Revision>(
       "select * from {access.revisions()} where arrival_id = {arrival} and number = {revision}"

@@ -13,10 +13,12 @@ import ./access { Role }
 import ./accounts
 import ./arrivals
 import ./database
+import ./review
 
 fn add_routes(edit router: http.Router<Text>) {
   accounts.add_routes(edit router)
   arrivals.add_routes(edit router)
+  review.add_routes(edit router)
   router.health("/healthz", () => true)
 }
 

@@ -163,3 +163,77 @@ test "the database refuses to change or delete a revision" {
     expect not is_refused("update arrival set name = 'Harbor Two'")
   })
 }
+
+// ## Review
+
+const first: Str = "/arrivals/1/revisions/1"
+
+// The route and the class of each item on a page.
+fn listed(page: Reply) -> Text {
+  List
+    .filled_by(page.int_at("items.size"), i => {
+      "{page.int_at("items.{i}.route")} {page.text_at("items.{i}.class")}"
+    })
+    .join(", ")
+}
+
+// Returns a reviewer, once a designer has saved the sample.
+fn with_harbor() -> TestClient {
+  expect add_arrival(add_account("dee", :designer), harbor).status() == 201
+  add_account("ray", :reviewer)
+}
+
+test "a reviewer lists the impossible routes, and a flyable one has its altitudes" {
+  with_server(() => {
+    ray = with_harbor()
+    expect ray.get("{first}/routes?verdict=impossible").json_at("items")
+      == `[{"route":1,"points":["NORTH","MERGE","RW09"],"class":"jet","verdict":"impossible"}]`
+
+    flyable = ray.get("{first}/routes?verdict=flyable&class=jet")
+    expect listed(flyable) == "2 jet, 3 jet, 4 jet"
+    expect flyable.json_at("items.0.altitudes_ft") == "[15000,11500,4000]"
+    expect ray.get("{first}/routes?class=glider").status() == 400
+  })
+}
+
+test "pages of routes leave nothing out, and repeat nothing" {
+  with_server(() => {
+    (ray, path) = (with_harbor(), "{first}/routes?verdict=flyable&limit=4")
+    page = ray.get(path)
+    expect listed(page) == "1 turboprop, 2 jet, 2 turboprop, 3 jet"
+    last = ray.get("{path}&after={page.text_at("next")}")
+    expect listed(last) == "3 turboprop, 4 jet, 4 turboprop" and not last.contains(`"next"`)
+    expect listed(ray.get("{path}&after=999")) == ""
+    expect ray.get("{path}&after=-1").status() == 400
+  })
+}
+
+test "a reviewer sees a route's windows, or its clash and the change that mends it" {
+  with_server(() => {
+    ray = with_harbor()
+    flyable = ray.get("{first}/routes/2/classes/jet")
+    expect flyable.text_at("verdict") == "flyable"
+    expect flyable.json_at("altitudes_ft") == "[15000,11500,4000]"
+    expect flyable.json_at("windows.1") == `{"point":"MERGE","lowest_ft":9000,"highest_ft":11500}`
+
+    impossible = ray.get("{first}/routes/1/classes/jet")
+    expect impossible.text_at("verdict") == "impossible"
+    expect impossible.json_at("clashes")
+      == `[{"kind":"too_steep","lowest":{"point":"NORTH","ft":15000},`
+        + `"highest":{"point":"RW09","ft":4000},"shortfall_ft":500}]`
+    expect impossible.json_at("relaxation.changes")
+      == `[{"point":"RW09","limit":"highest_ft","from":4000,"to":4500}]`
+  })
+}
+
+test "a route or a class that the revision doesn't have isn't found" {
+  with_server(() => {
+    ray = with_harbor()
+    for route in ["0", "5", "-9223372036854775808"] {
+      expect ray.get("{first}/routes/{route}/classes/jet").status() == 404
+    }
+
+    expect ray.get("{first}/routes/1/classes/glider").status() == 404
+    expect ray.get("/arrivals/1/revisions/2/routes").status() == 404
+  })
+}

@@ -40,6 +40,16 @@ pub fn all(draft: Draft) -> List<Route> {
   search.found
 }
 
+pub fn of_saved(draft: Draft) -> List<Route> {
+  all(draft) catch _ { panic("a draft with a flaw is never saved") }
+}
+
+// Routes are numbered from 1. Returns none if a saved draft has no such route, or no such class.
+pub fn find(draft: Draft, number: Int, class: Name) -> Route? {
+  if number < 1 or not draft.classes.has(class) { return none }
+  of_saved(draft).get(number - 1)
+}
+
 fn check_names(draft: Draft) {
   for from, point in draft.points {
     for to, leg in point.legs_to {
