@@ -28,6 +28,15 @@ pub Designer is verbs.Caller<Text> {
   }
 }
 
+pub check Reviewer { pub readonly id: Int }
+
+pub Reviewer is verbs.Caller<Text> {
+  checks = ["reviewer"]
+  fn admit(take by: SignedIn<Text>, _given: (), edit _tx: verbs.NoDatabase) -> Reviewer {
+    Reviewer { id: account_in_role(by, :reviewer) }
+  }
+}
+
 // No role includes another, so that nobody reviews their own draft.
 fn account_in_role(caller: SignedIn<Text>, role: Role) -> Int {
   if caller.role != Int(role) { fail error.forbidden() }
@@ -81,3 +90,9 @@ Revisions is tables.Shared { name = "revision" }
 
 pub fn revisions() -> sql.Rows<Revisions> { Revisions.rows().read_only() }
 pub fn revisions_to_add(_: Designer) -> sql.Writable<Revisions, sql.Everyone> { Revisions.rows() }
+
+pub type Approvals {}
+Approvals is tables.Shared { name = "approval" }
+
+pub fn approvals() -> sql.Rows<Approvals> { Approvals.rows().read_only() }
+pub fn approvals_to_edit(_: Reviewer) -> sql.Writable<Approvals, sql.Everyone> { Approvals.rows() }

@@ -102,11 +102,15 @@ fn show_revision(_: SignedIn<Text>, arrival: Int, revision: Int) -> Revision {
   find_revision(arrival, revision)
 }
 
-// Fails with 404 if there's none.
+// These two fail with 404 if there's no such revision.
 pub fn find_revision(arrival: Int, revision: Int) -> Revision {
-  error.found(
-    db.one<Revision>(
-      "select * from {access.revisions()} where arrival_id = {arrival} and number = {revision}"
-    )
-  )
+  error.found(db.one<Revision>(select_revision(arrival, revision)))
+}
+
+pub fn find_revision_in(edit tx: Tx, arrival: Int, revision: Int) -> Revision {
+  error.found(tx.one<Revision>(select_revision(arrival, revision)))
+}
+
+fn select_revision(arrival: Int, revision: Int) -> sql.Statement<Revision> {
+  "select * from {access.revisions()} where arrival_id = {arrival} and number = {revision}"
 }

@@ -41,5 +41,22 @@ pub Migrations is db.Schema {
     ),
     db_rules.on_update("revision_is_final", "revision", "false"),
     db_rules.on_delete("revision_is_kept", "revision", "false"),
+    db.step(
+      "create_approval",
+      """
+        create table approval (
+          arrival_id bigint not null,
+          revision bigint not null,
+          route bigint not null,
+          class text not null,
+          points text[] not null,
+          altitudes_ft bigint[] not null,
+          reviewer_id bigint not null references account,
+          approved_at timestamptz not null default now(),
+          primary key (arrival_id, revision, route, class),
+          foreign key (arrival_id, revision) references revision)
+        """,
+    ),
+    db_rules.on_update("approval_is_final", "approval", "false"),
   ]
 }

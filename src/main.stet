@@ -11,14 +11,19 @@ import server/db { Db }
 import server/http
 import ./access { Role }
 import ./accounts
+import ./approvals
 import ./arrivals
 import ./database
 import ./review
+
+// `save` asks for proof that the route can be flown, so no other code may add an approval.
+claim never uses access.approvals_to_edit except [approvals.save, approvals.withdraw]
 
 fn add_routes(edit router: http.Router<Text>) {
   accounts.add_routes(edit router)
   arrivals.add_routes(edit router)
   review.add_routes(edit router)
+  approvals.add_routes(edit router)
   router.health("/healthz", () => true)
 }
 

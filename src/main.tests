@@ -237,3 +237,84 @@ test "a route or a class that the revision doesn't have isn't found" {
     expect ray.get("/arrivals/1/revisions/2/routes").status() == 404
   })
 }
+
+// ## Approvals
+
+fn approval(route: Int, class: Str, revision: Int = 1) -> Text {
+  "/arrivals/1/revisions/{revision}/routes/{route}/classes/{class}/approval"
+}
+
+test "a route that's impossible for one class can only be approved for another" {
+  with_server(() => {
+    ray = with_harbor()
+    refused = ray.put(approval(1, "jet"), "")
+    expect refused.status() == 409 and refused.text_at("code") == "impossible_route"
+    expect ray.put(approval(5, "jet"), "").status() == 404
+    expect ray.put(approval(1, "glider"), "").status() == 404
+
+    expect ray.put(approval(1, "turboprop"), "").status() == 204
+    expect add_account("roz", :reviewer).put(approval(1, "turboprop"), "").status() == 204
+    approved = ray.get("{first}/approvals")
+    expect listed(approved) == "1 turboprop" and approved.int_at("items.0.reviewer_id") == 3
+    expect approved.json_at("items.0.points") == `["NORTH","MERGE","RW09"]`
+    expect approved.json_at("items.0.altitudes_ft") == "[15000,10000,4000]"
+    expect is_refused("update approval set class = 'jet'")
+  })
+}
+
+test "only a reviewer approves a route or withdraws an approval" {
+  with_server(() => {
+    ray = with_harbor()
+    for (route, class) in [(2, "jet"), (2, "turboprop"), (3, "jet")] {
+      expect ray.put(approval(route, class), "").status() == 204
+    }
+
+    for (client, status) in [
+      (anonymous(), 401),
+      (add_account("don", :designer), 403),
+      (admin(), 403),
+    ] {
+      expect client.put(approval(4, "jet"), "").status() == status
+      expect client.delete(approval(2, "jet")).status() == status
+    }
+
+    expect ray.delete(approval(2, "jet")).status() == 204
+    expect ray.delete(approval(2, "jet")).status() == 404
+    expect listed(ray.get("{first}/approvals")) == "2 turboprop, 3 jet"
+  })
+}
+
+test "each revision is judged and approved by its own draft" {
+  with_server(() => {
+    (ray, don) = (with_harbor(), add_account("don", :designer))
+    expect revise(don, 1, harbor.replace("15000", "14500")).status() == 201
+    expect ray.put(approval(1, "jet", revision: 2), "").status() == 204
+    expect ray.put(approval(1, "jet", revision: 1), "").status() == 409
+    expect ray.delete(approval(1, "jet", revision: 1)).status() == 404
+
+    expect add_arrival(don, harbor.replace("15000", "45000")).int_at("arrival") == 2
+    expect ray.put("/arrivals/2/revisions/1/routes/2/classes/jet/approval", "").status() == 409
+    expect ray.put(approval(2, "jet"), "").status() == 204
+
+    expect listed(ray.get("{first}/approvals")) == "2 jet"
+    expect listed(ray.get("/arrivals/1/revisions/2/approvals")) == "1 jet"
+    expect listed(ray.get("/arrivals/2/revisions/1/approvals")) == ""
+    expect ray.get("/arrivals/1/revisions/3/approvals").status() == 404
+  })
+}
+
+test "an approval that races an edit and another approval is saved once, on its own revision" {
+  with_server(() => {
+    reviewers = [with_harbor(), add_account("roz", :reviewer)]
+    don = add_account("don", :designer)
+    replies = simulate(only: [], () => tasks.map_index(3, i => {
+      if i == 2 { return revise(don, 1, harbor.replace("15000", "45000")) }
+      reviewers[i].put(approval(2, "jet"), "")
+    }))
+
+    expect replies.map(reply => reply.status()) == [204, 204, 201]
+    expect listed(don.get("{first}/approvals")) == "2 jet"
+    expect listed(don.get("/arrivals/1/revisions/2/approvals")) == ""
+    expect reviewers[0].put(approval(2, "jet", revision: 2), "").status() == 409
+  })
+}

@@ -1,0 +1,81 @@
+// Reviewers approve a route of one revision for one aircraft class.
+import error
+import json { Json }
+import sql { Row }
+import server/db { Page, Tx }
+import server/http { SignedIn }
+import server/owned
+import server/verbs { Verbs }
+import ./access { Reviewer }
+import ./arrivals
+import ./descent { Altitude }
+import ./draft { Draft, Name, can_fly }
+import ./routes { Route }
+
+pub fn add_routes(edit router: http.Router<Text>) {
+  router.read("GET /arrivals/:arrival/revisions/:revision/approvals", list_approvals)
+  router.change(
+    "PUT /arrivals/:arrival/revisions/:revision/routes/:route/classes/:class/approval",
+    approve,
+  )
+  router.change(
+    "DELETE /arrivals/:arrival/revisions/:revision/routes/:route/classes/:class/approval",
+    withdraw,
+  )
+}
+
+data Approval is Json, Row {
+  route: Int,
+  points: List<Text>,
+  class: Text,
+  altitudes_ft: List<Int>,
+  reviewer_id: Int,
+  approved_at: Moment,
+}
+
+fn list_approvals(
+  _: SignedIn<Text>,
+  arrival: Int,
+  revision: Int,
+  paging: owned.Wanted<100>,
+) -> Page<Approval> {
+  _ = arrivals.find_revision(arrival, revision)
+  rows = access.approvals().where("arrival_id = {arrival} and revision = {revision}")
+  db.page<Approval>(rows, "route, class", paging.page())
+}
+
+// What's being approved. `draft` is the revision's, and `points` are the route's.
+data Subject { arrival: Int, revision: Int, draft: Draft, route: Int, points: Route, class: Name }
+
+fn approve(reviewer: Reviewer, edit tx: Tx, arrival: Int, revision: Int, route: Int, class: Name) {
+  saved = arrivals.find_revision_in(edit tx, arrival, revision).draft.value
+  points = error.found(routes.find(saved, route, class))
+  plan = descent.plan(saved.course(points, class))
+    else fail error.conflict("this class can't fly this route", code: "impossible_route")
+
+  subject = Subject { arrival, revision, draft: saved, route, points, class }
+  save(reviewer, edit tx, subject, plan.altitudes)
+}
+
+// If the route is already approved, the first approval stands.
+fn save(reviewer: Reviewer, edit tx: Tx, subject: Subject, altitudes: List<Altitude>) {
+  // An impossible route has no such altitudes, so it can't get here.
+  proved require can_fly(subject.draft, subject.points, subject.class, altitudes)
+
+  tx.execute("""
+    insert into {access.approvals_to_edit(reviewer)}
+      (arrival_id, revision, route, class, points, altitudes_ft, reviewer_id)
+    values (
+      {subject.arrival}, {subject.revision}, {subject.route}, {subject.class},
+      {subject.points}::text[], {altitudes}::bigint[], {reviewer.id})
+    on conflict (arrival_id, revision, route, class) do nothing
+    """)
+}
+
+// Any reviewer may withdraw an approval. It's 404 if there's none.
+fn withdraw(reviewer: Reviewer, edit tx: Tx, arrival: Int, revision: Int, route: Int, class: Name) {
+  tx.must_change("""
+    delete from {access.approvals_to_edit(reviewer)}
+    where arrival_id = {arrival} and revision = {revision} and route = {route} and class = {class}
+    """)
+}
