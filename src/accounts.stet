@@ -1,13 +1,27 @@
 // An admin adds accounts, and hands out their tokens.
 import json { Json }
+import sql { Row }
 import server/auth
-import server/db { Tx }
+import server/db { Page, Tx }
 import server/http
+import server/owned
 import server/row
 import server/verbs { Verbs }
 import ./access { Admin, Role }
 
-pub fn add_routes(edit router: http.Router<Text>) { router.change("POST /accounts", add_account) }
+pub fn add_routes(edit router: http.Router<Text>) {
+  router.read("GET /accounts", list_accounts)
+  router.change("POST /accounts", add_account)
+
+  // A token is never stored, so a retry can't be sent the same one. It gets a new one.
+  router.change("POST /accounts/:id/token", replace_token, key: :ignored)
+}
+
+data Account is Json, Row { id: Int, name: Text, role: Role }
+
+fn list_accounts(admin: Admin, paging: owned.Wanted<100>) -> Page<Account> {
+  db.page<Account>(access.accounts(admin), "id", paging.page())
+}
 
 type Name = Text where 1 <= it.char_count() <= 100
 data NewAccount is Json { name: Name, role: Role }
@@ -21,4 +35,11 @@ fn add_account(admin: Admin, edit tx: Tx, new: NewAccount) -> http.Response {
     """))
 
   http.json(201, json.object().put("id", id).finish()).with_token("token", token)
+}
+
+// The account's last token stops working, so this is also how to shut out someone who has left.
+fn replace_token(admin: Admin, edit tx: Tx, id: Int) -> http.Response {
+  token = auth.new_token()
+  tx.must_change("update {access.accounts(admin)} set token_hash = {token.hash} where id = {id}")
+  http.json_with_token(201, "token", token)
 }

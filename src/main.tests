@@ -44,6 +44,19 @@ test "only an admin adds accounts" {
   })
 }
 
+test "an admin finds an account and replaces its token, which ends the last one" {
+  with_server(() => {
+    dee = add_account("dee", :designer)
+    expect dee.get("/accounts").status() == 403
+    expect dee.post("/accounts/2/token", "").status() == 403
+    expect admin().get("/accounts").json_at("items.1") == `{"id":2,"name":"dee","role":"designer"}`
+    expect admin().post("/accounts/3/token", "").status() == 404
+
+    renewed = with_token("dee", admin().post("/accounts/2/token", "").text_at("token"))
+    expect dee.get("/arrivals").status() == 401 and renewed.get("/arrivals").status() == 200
+  })
+}
+
 // ## Arrivals
 
 fn add_arrival(client: TestClient, draft: Str) -> Reply {
@@ -316,5 +329,24 @@ test "an approval that races an edit and another approval is saved once, on its 
     expect listed(don.get("{first}/approvals")) == "2 jet"
     expect listed(don.get("/arrivals/1/revisions/2/approvals")) == ""
     expect reviewers[0].put(approval(2, "jet", revision: 2), "").status() == 409
+  })
+}
+
+// ## Access
+
+test "every role reads the facility's arrivals, and a stranger reads nothing" {
+  with_server(() => {
+    members = [with_harbor(), add_account("don", :designer), admin()]
+    paths: List<Text> = [
+      "/arrivals",
+      first,
+      "{first}/routes",
+      "{first}/routes/1/classes/jet",
+      "{first}/approvals",
+    ]
+    for path in paths {
+      expect anonymous().get(path).status() == 401
+      for member in members { expect member.get(path).status() == 200 }
+    }
   })
 }
