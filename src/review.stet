@@ -13,7 +13,11 @@ import ./report { Report }
 import ./routes { Route }
 
 pub fn add_routes(edit router: http.Router<Text>) {
-  router.read("GET /arrivals/:arrival/revisions/:revision/routes", list_routes)
+  // A search may judge every route for every class, which takes 0.4 s on the largest draft.
+  router.with(http.Options { cpu: 5s }, group => {
+    group.read("GET /arrivals/:arrival/revisions/:revision/routes", list_routes)
+  })
+
   router.read("GET /arrivals/:arrival/revisions/:revision/routes/:route/classes/:class", show_route)
 }
 

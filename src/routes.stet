@@ -64,6 +64,7 @@ fn check_names(draft: Draft) {
 type Search { path: Route = [], visited: Set<Name> = Set(), found: List<Route> = [] }
 
 // Every call leads to a route or a failure, so the limits on routes and points bound the work.
+// allow(may-not-terminate): each call adds a new point to the path, so it's at most 200 deep.
 fn Search.follow(edit self, draft: Draft, name: Name) {
   if @path.has(name) { fail Flaw.loops(name) }
   @path.push(name)

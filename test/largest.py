@@ -1,0 +1,126 @@
+#!/usr/bin/env python3
+"""Sends the built server the largest drafts that it accepts, and checks its answers against the
+drafts' own numbers."""
+import json
+import os
+import subprocess
+import time
+import urllib.error
+import urllib.request
+from concurrent.futures import ThreadPoolExecutor
+
+ADMIN = "the-admin-token-for-this-script"
+CLASSES = [f"class-{i:02}".ljust(32, "x") for i in range(20)]
+NAMES = [f"POINT-{i:03}".ljust(32, "X") for i in range(200)]
+
+
+def call(token, method, path, body=None, status=200):
+    request = urllib.request.Request(
+        os.environ["URL"] + path,
+        data=None if body is None else json.dumps(body).encode(),
+        headers={"authorization": f"Bearer {token}", "content-type": "application/json"},
+        method=method,
+    )
+    started = time.monotonic()
+    try:
+        reply = urllib.request.urlopen(request, timeout=60)
+    except urllib.error.HTTPError as refusal:
+        reply = refusal
+    text = reply.read()
+    print(f"{time.monotonic() - started:6.3f} s {len(text):8} bytes  {method} {path[:70]}")
+    assert reply.status == status, (reply.status, text[:300])
+    return json.loads(text) if text else None
+
+
+def draft_of(layers, limits):
+    """Each point has a leg to every point in the next layer, with a limit for each class."""
+    leg = {"distance_nm": 1, "max_descent_ft_per_nm": {name: 100 for name in CLASSES}}
+    points = {}
+    for depth, (layer, following) in enumerate(zip(layers, layers[1:] + [[]])):
+        for name in layer:
+            points[name] = {**limits(depth), "legs_to": {to: leg for to in following}}
+    return {"classes": {name: {"max_descent_ft_per_nm": 1} for name in CLASSES}, "points": points}
+
+
+def exactly(feet):
+    return {"lowest_ft": feet, "highest_ft": feet}
+
+
+def assert_flies(draft, points, altitudes):
+    assert len(altitudes) == len(points)
+    for name, feet in zip(points, altitudes):
+        assert draft["points"][name]["lowest_ft"] <= feet <= draft["points"][name]["highest_ft"]
+    assert all(0 <= a - b <= 100 for a, b in zip(altitudes, altitudes[1:]))
+
+
+def check():
+    designer, reviewer = (
+        call(ADMIN, "POST", "/accounts", {"name": role, "role": role}, 201)["token"]
+        for role in ["designer", "reviewer"]
+    )
+
+    def save(draft, route_count):
+        saved = call(designer, "POST", "/arrivals", {"name": "Largest", "draft": draft}, 201)
+        assert saved["route_count"] == route_count
+        return f"/arrivals/{saved['arrival']}/revisions/1"
+
+    # The most routes, each as long as it can then be: three wide layers, and then a single file.
+    wide = [NAMES[:10], NAMES[10:20], NAMES[20:30]] + [[name] for name in NAMES[30:]]
+    flyable = draft_of(wide, lambda depth: exactly(50_000 - 100 * depth))
+    revision = save(flyable, 1_000)
+    assert call(reviewer, "GET", revision)["draft"] == flyable
+    for item in call(reviewer, "GET", f"{revision}/routes")["items"]:
+        assert_flies(flyable, item["points"], item["altitudes_ft"])
+
+    last = f"{revision}/routes/1000/classes/{CLASSES[-1]}"
+    report = call(reviewer, "GET", last)
+    assert_flies(flyable, report["points"], report["altitudes_ft"])
+    call(reviewer, "PUT", f"{last}/approval", status=204)
+    [approval] = call(reviewer, "GET", f"{revision}/approvals")["items"]
+    assert_flies(flyable, approval["points"], approval["altitudes_ft"])
+
+    # Finding no impossible route means judging all 20,000 pairs. Several reviewers ask at once.
+    with ThreadPoolExecutor(8) as pool:
+        search = f"{revision}/routes?verdict=impossible"
+        assert all(pool.map(lambda _: call(reviewer, "GET", search)["items"] == [], range(8)))
+
+    # The most legs, which is the largest body.
+    most_legs = draft_of([NAMES[:10], NAMES[10:110]], lambda _: exactly(5_000))
+    call(designer, "POST", "/arrivals/1/revisions", {"based_on": 1, "draft": most_legs}, 201)
+
+    # The longest route, with each leg a foot too steep, so that every pair of points clashes.
+    steep = draft_of([[name] for name in NAMES], lambda depth: exactly(50_000 - 101 * depth))
+    route = f"{save(steep, 1)}/routes/1/classes/{CLASSES[0]}"
+    report = call(reviewer, "GET", route)
+    assert len(report["clashes"]) == 200 * 199 // 2 and report["clashes"][0]["shortfall_ft"] == 199
+    assert report["relaxation"]["total_ft"] == sum(abs(depth - 100) for depth in range(200))
+    call(reviewer, "PUT", f"{route}/approval", status=409)
+    for change in report["relaxation"]["changes"]:
+        steep["points"][change["point"]][change["limit"]] = change["to"]
+    assert_flies(steep, NAMES, report["relaxation"]["altitudes_ft"])
+
+    # One past each limit is refused.
+    too_long = draft_of([[name] for name in NAMES + ["EXTRA"]], lambda _: {})
+    too_wide = draft_of([NAMES[:7], NAMES[7:18], NAMES[18:31]], lambda _: {})
+    too_varied = {**steep, "classes": {**steep["classes"], "extra": {"max_descent_ft_per_nm": 1}}}
+    for draft in [too_long, too_wide, too_varied]:
+        call(designer, "POST", "/arrivals", {"name": "Too large", "draft": draft}, 400)
+
+
+def wait_until_up(server):
+    for _ in range(300):
+        assert server.poll() is None, "the server stopped"
+        try:
+            return urllib.request.urlopen(os.environ["URL"] + "/healthz", timeout=5)
+        except OSError:
+            time.sleep(0.1)
+    raise TimeoutError("the server didn't start")
+
+
+server = subprocess.Popen([os.environ["PROGRAM"]], env={**os.environ, "ADMIN_TOKEN": ADMIN})
+try:
+    wait_until_up(server)
+    check()
+finally:
+    server.terminate()
+    server.wait()
