@@ -24,3 +24,24 @@ The spec is silent on these. Each has the answer that the service gives today.
 5. The suggested relaxation makes the route flyable, and no smaller one would.
 6. An impossible route is never approved for that aircraft class.
 7. Only a reviewer approves a route, and what they approved never changes afterward.
+
+## Other rules
+- Altitudes are whole feet from -2,000 to 100,000. Where nothing on a route limits one side of its
+  windows, they reach that end of the range.
+- A distance is 0.01 to 10,000 nautical miles, with at most two decimal places. A descent limit is 0
+  to 10,000 whole feet a mile. What a leg allows is rounded down to a whole foot, leg by leg.
+- A draft has 2 to 200 points, 1 to 20 classes and at most 1,000 routes, and a request at most 2 MB.
+  Nothing limits the number of arrivals or revisions, since an admin chooses who may save them.
+- A point or a class is named by 1 to 32 ASCII letters, digits, hyphens or underscores. Case matters.
+- A draft is refused if it has a loop, a point on no leg, a name that it doesn't define, an unknown
+  field, or a point whose lowest altitude is above its highest. Impossible routes don't stop a save.
+- A revision's routes are numbered from 1, in order of their points' names. So the same route may
+  have another number in another revision.
+- The altitudes that come with a flyable route stay as high as they can, but no higher than the
+  highest altitude that the route names, or than sea level if it names none above that.
+- Clashes are listed with the largest shortfall first.
+- If several relaxations are equally small, one is shown. It's for one route and one class, and is
+  only a suggestion. Making it can't make another route impossible, since it only loosens.
+- An account has one role, and no role includes another, so an admin can't draft or approve.
+- Any revision can be approved, even after a later one is saved. If a route is approved twice, the
+  first approval stands. Any reviewer may withdraw it, which deletes it.

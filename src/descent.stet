@@ -128,8 +128,9 @@ fn nearest_to(level: Altitude, lowest: [Altitude], highest: [Altitude]) -> List<
 }
 
 // An arrival stays high for as long as it can. But a route with no ceiling has windows that reach
-// the top of the range, so a plan goes no higher than the highest altitude that the route names.
-pub fn top_restriction(course: [Crossing]) -> Altitude {
+// the top of the range, so a plan goes no higher than the highest altitude that the route names, or
+// than sea level if that's higher.
+fn top_restriction(course: [Crossing]) -> Altitude {
   var top: Altitude = 0
   for crossing in course {
     top = max(top, crossing.floor)
