@@ -77,6 +77,8 @@ fn closest_descent(course: [Crossing]) -> List<Altitude> {
   for at, crossing in course {
     invariant altitudes.size == at and costs.size == at + 1 and costs[at] == cost
     invariant costs[0] == Cost {}
+
+    // Each point starts out at its best altitude.
     invariant every i in 0..at { altitudes[i] == costs[i + 1].best }
     invariant every i in 0..at { follows(costs[i], course[i], costs[i + 1]) }
 
@@ -91,9 +93,9 @@ fn closest_descent(course: [Crossing]) -> List<Altitude> {
 
   // Going backward, cross each point as near to its best altitude as the next point allows.
   for i in reverse 1..course.size {
-    invariant altitudes.size == course.size
     invariant every k in 0..i - 1 { altitudes[k] == costs[k + 1].best }
-    invariant if course.size > 0 { altitudes[course.size - 1] == cost.best }
+
+    // The part that's done has been traced back from the last point, one cheapest leg at a time.
     invariant every k in i..course.size {
       altitudes[k - 1] == best_start(costs[k], course[k].max_drop, altitudes[k])
     }

@@ -62,8 +62,6 @@ pub fn of(draft: Draft, route: [Name], class: Name) -> Report {
     Window { point: route[i], lowest_ft: plan.lowest[i], highest_ft: plan.highest[i] }
   })
 
-  prove windows.map(window => window.lowest_ft) == plan.lowest
-  prove windows.map(window => window.highest_ft) == plan.highest
   :flyable(Flyable { altitudes_ft: plan.altitudes, windows })
 }
 

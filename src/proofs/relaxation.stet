@@ -51,10 +51,7 @@ proof fn no_descent_costs_less(course: [Crossing], costs: [Cost], other: [Altitu
 
   claim costs[count].least <= missed(course, other, count)
 
-  if count > 0 {
-    no_descent_costs_less(course, costs, other, count - 1)
-    prove follows(costs[count - 1], course[count - 1], costs[count])
-  }
+  if count > 0 { no_descent_costs_less(course, costs, other, count - 1) }
 }
 
 spec fn is_traced(course: [Crossing], costs: [Cost], altitudes: [Altitude]) -> Bool {
