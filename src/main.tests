@@ -332,6 +332,209 @@ test "an approval that races an edit and another approval is saved once, on its 
   })
 }
 
+// ## Approvals on several arrivals and revisions
+
+type OneOrTwo = Int where 1 <= it <= 2
+type RouteNumber = Int where 1 <= it <= 4
+type SampleClass = jet | turboprop
+data Place { arrival: OneOrTwo, revision: OneOrTwo, route: RouteNumber, class: SampleClass }
+
+fn Place.url(self) -> Text {
+  "/arrivals/{@arrival}/revisions/{@revision}/routes/{@route}/classes/{@class.name}/approval"
+}
+
+// Each second revision calls WEST "EAST", and the second arrival calls RW27 "RW04". So one number
+// means another route in each of the four drafts, and each has its impossible route somewhere else.
+fn save_four_drafts() {
+  dee = add_account("dee", :designer)
+  for arrival, text in [copy harbor, harbor.replace("RW27", "RW04")] {
+    expect add_arrival(dee, text).status() == 201
+    body = "\{\"based_on\": 1, \"draft\": {text.replace("WEST", "EAST")}}"
+    expect dee.post("/arrivals/{arrival + 1}/revisions", body).status() == 201
+  }
+}
+
+fn Place.points(self) -> List<Str> {
+  entries: [Str; 2] = if @revision == 1 { ["NORTH", "WEST"] } else { ["EAST", "NORTH"] }
+  runways: [Str; 2] = if @arrival == 1 { ["RW09", "RW27"] } else { ["RW04", "RW09"] }
+  [entries[(@route - 1) / 2], "MERGE", runways[(@route - 1) % 2]]
+}
+
+// These were worked out by hand. It's none if the route is impossible.
+fn Place.altitudes(self) -> List<Int>? {
+  match (@points()[0] == "NORTH", @points()[2] == "RW09", @class) {
+    (true, true, :jet) => none
+    (true, true, :turboprop) => [15_000, 10_000, 4_000]
+    (true, false, :jet) => [15_000, 11_500, 4_000]
+    (true, false, :turboprop) => [15_000, 14_000, 4_000]
+    (false, true, :jet) => [12_000, 8_500, 4_000]
+    (false, true, :turboprop) => [12_000, 10_000, 4_000]
+    (false, false, :jet) => [12_000, 11_500, 4_000]
+    (false, false, :turboprop) => [12_000, 12_000, 4_000]
+  }
+}
+
+// In the order that they're listed.
+fn all_places() -> List<Place> {
+  List.filled_by(32, i => Place {
+    arrival: i / 16 + 1,
+    revision: i / 8 % 2 + 1,
+    route: i / 2 % 4 + 1,
+    class: SampleClass.all[i % 2],
+  })
+}
+
+data Listed is json.Json {
+  route: Int,
+  points: List<Text>,
+  class: Text,
+  altitudes_ft: List<Int>,
+  reviewer_id: Int,
+}
+
+// The four revisions list these approvals, each with its reviewer's id, and no others.
+fn expect_approvals(client: TestClient, approved: Map<Place, Int>) {
+  for (arrival, revision) in [(1, 1), (1, 2), (2, 1), (2, 2)] {
+    var expected = List<Listed>()
+    for place in all_places() {
+      if place.arrival != arrival or place.revision != revision { continue }
+      reviewer_id = approved.get(place) else continue
+      expected.push(Listed {
+        route: place.route,
+        points: place.points().map(name => copy name),
+        class: place.class.name,
+        altitudes_ft: place.altitudes() else panic("an impossible route was approved"),
+        reviewer_id,
+      })
+    }
+
+    page = client.get("/arrivals/{arrival}/revisions/{revision}/approvals")
+    expect json.decode<List<Listed>>(page.json_at("items")) == expected
+  }
+}
+
+// Asks for every approval there could be, and returns those that should have been saved.
+fn approve_everything(reviewer: TestClient, id: Int) -> Map<Place, Int> {
+  var approved = Map<Place, Int>()
+  for place in all_places() {
+    is_flyable = place.altitudes() is not none
+    expect reviewer.put(place.url(), "").status() == if is_flyable { 204 } else { 409 }
+    if is_flyable { approved[place] = id }
+  }
+
+  approved
+}
+
+test "each approval has the points and altitudes of the route that its URL names" {
+  with_server(() => {
+    save_four_drafts()
+    ray = add_account("ray", :reviewer)
+    approved = approve_everything(ray, 3)
+    expect approved.size == 28
+    expect_approvals(ray, approved)
+  })
+}
+
+test "a withdrawal leaves the same route and class approved on other arrivals and revisions" {
+  with_server(() => {
+    save_four_drafts()
+    ray = add_account("ray", :reviewer)
+    var approved = approve_everything(ray, 3)
+    for (arrival, revision) in [(1, 2), (2, 1), (1, 1), (2, 2)] {
+      place = Place { arrival, revision, route: 2, class: :turboprop }
+      expect ray.delete(place.url()).status() == 204
+      expect ray.delete(place.url()).status() == 404
+      _ = approved.swap_remove(place)
+      expect_approvals(ray, approved)
+    }
+  })
+}
+
+test "pages of approvals leave nothing out, repeat nothing, and keep to their revision" {
+  with_server(() => {
+    save_four_drafts()
+    (ray, path) = (add_account("ray", :reviewer), "/arrivals/2/revisions/1/approvals?limit=2")
+    _ = approve_everything(ray, 3)
+
+    // Two of these pages end between the classes of one route.
+    var page = ray.get(path)
+    expect listed(page) == "1 jet, 1 turboprop"
+    for expected in ["2 turboprop, 3 jet", "3 turboprop, 4 jet", "4 turboprop"] {
+      page = ray.get("{path}&after={page.text_at("next")}")
+      expect listed(page) == expected
+    }
+
+    expect not page.contains(`"next"`)
+  })
+}
+
+test "withdrawing the approvals on one page moves nothing off the next" {
+  with_server(() => {
+    (ray, path) = (with_harbor(), "{first}/approvals?limit=2")
+    for route in 1..=4 {
+      expect ray.put(approval(route, "turboprop"), "").status() == 204
+    }
+
+    next = ray.get(path).text_at("next")
+    for route in 1..=2 {
+      expect ray.delete(approval(route, "turboprop")).status() == 204
+    }
+
+    expect listed(ray.get("{path}&after={next}")) == "3 turboprop, 4 turboprop"
+  })
+}
+
+// A step is about the place of the last `go`, so that many steps meet at one place.
+type Step = go(Place) | approve(OneOrTwo) | withdraw(OneOrTwo) | restart
+type Steps = List<Step> where it.size <= 16
+
+test "the approvals agree with a plain map, whoever approves and withdraws" (steps: Steps) {
+  set_time_limit(120s)
+  with_server(() => {
+    save_four_drafts()
+    reviewers = [add_account("ray", :reviewer), add_account("roz", :reviewer)]
+    var approved = Map<Place, Int>()
+    var place = Place { arrival: 1, revision: 2, route: 1, class: :jet }
+    for step in steps {
+      match step {
+        :go(next) => place = next
+        :approve(who) => {
+          is_flyable = place.altitudes() is not none
+          expect reviewers[who - 1].put(place.url(), "").status()
+            == if is_flyable { 204 } else { 409 }
+          if is_flyable { _ = approved.get_or_insert(place, who + 2) }
+        }
+        :withdraw(who) => {
+          status = if approved.swap_remove(place) is none { 404 } else { 204 }
+          expect reviewers[who - 1].delete(place.url()).status() == status
+        }
+        :restart => {
+          kill()
+          start([])
+        }
+      }
+    }
+
+    expect_approvals(reviewers[0], approved)
+  })
+}
+
+test "of two reviewers who withdraw one approval at once, just one does" {
+  with_server(() => {
+    reviewers = [with_harbor(), add_account("roz", :reviewer)]
+    for route in [2, 3] {
+      expect reviewers[0].put(approval(route, "jet"), "").status() == 204
+    }
+
+    statuses = simulate(
+      only: [],
+      () => tasks.map_index(2, i => reviewers[i].delete(approval(2, "jet")).status()),
+    )
+    expect statuses.sorted() == [204, 404]
+    expect listed(reviewers[0].get("{first}/approvals")) == "3 jet"
+  })
+}
+
 // ## Access
 
 test "every role reads the facility's arrivals, and a stranger reads nothing" {
