@@ -221,6 +221,25 @@ test "pages of routes leave nothing out, and repeat nothing" {
   })
 }
 
+test "pages of any size add up to the whole search" {
+  with_server(() => {
+    ray = with_harbor()
+    for filter in ["", "&class=jet", "&verdict=impossible", "&verdict=flyable&class=jet"] {
+      for limit in [1, 3] {
+        path = "{first}/routes?limit={limit}{filter}"
+        var page = ray.get(path)
+        var pages: List<Text> = [listed(page)]
+        while page.contains(`"next"`) {
+          page = ray.get("{path}&after={page.text_at("next")}")
+          pages.push(listed(page))
+        }
+
+        expect pages.join(", ") == listed(ray.get("{first}/routes?limit=100{filter}"))
+      }
+    }
+  })
+}
+
 test "a reviewer sees a route's windows, or its clash and the change that mends it" {
   with_server(() => {
     ray = with_harbor()

@@ -39,6 +39,45 @@ data Summary is Json {
   altitudes_ft: List<Altitude>?,
 }
 
+spec fn true_verdict(draft: Draft, points: [Name], class: Name) -> Verdict {
+  is_flyable = any altitudes: List<Altitude> { can_fly(draft, points, class, altitudes) }
+  if is_flyable { :flyable } else { :impossible }
+}
+
+spec fn Search.wants(self, draft: Draft, points: [Name], class: Name) -> Bool {
+  (@class is none or @class == class)
+    and (@verdict is none or @verdict == true_verdict(draft, points, class))
+}
+
+// The item was asked for, and has the points, the verdict and the altitudes of its numbered route.
+spec fn Search.shows_rightly(self, draft: Draft, all: [Route], item: Summary) -> Bool {
+  all.get(item.route - 1) == item.points
+    and @wants(draft, item.points, item.class)
+    and item.verdict == true_verdict(draft, item.points, item.class)
+    and match item.altitudes_ft {
+      some(altitudes) => can_fly(draft, item.points, item.class, altitudes)
+      none => item.verdict is :impossible
+    }
+}
+
+// `items` has every match from where this page starts to where the next one does.
+spec fn Search.has_matches_up_to(
+  self,
+  draft: Draft,
+  all: [Route],
+  classes: [Name],
+  items: [Summary],
+  next: Int,
+) -> Bool {
+  every index, points in all {
+    every column, class in classes {
+      if @after <= index * classes.size + column < next and @wants(draft, points, class) {
+        any item in items { item.route == index + 1 and item.class == class }
+      }
+    }
+  }
+}
+
 fn list_routes(
   _: SignedIn<Text>,
   request: http.Request,
@@ -51,25 +90,74 @@ fn list_routes(
 }
 
 fn page_of_routes(draft: Draft, search: Search) -> Page<Summary> {
+  claim fails == (search.class is some(class) and not draft.classes.has(class))
+  claim if succeeds {
+    every item in result.items { search.shows_rightly(draft, routes.of_saved(draft), item) }
+  }
+
+  // A search that fits on one page hides no route, such as an impossible one.
+  claim if succeeds and search.after == 0 and result.next is none {
+    every points: Route {
+      every class, _ in draft.classes {
+        if routes.is_route(draft, points) and search.wants(draft, points, class) {
+          any item in result.items { item.points == points and item.class == class }
+        }
+      }
+    }
+  }
+
   // An empty list would pass for good news, so a misspelled class is refused.
   if search.class is some(class) and not draft.classes.has(class) {
     fail error.with_field(error.bad_request("isn't one of the draft's classes"), "class")
   }
 
-  all = routes.of_saved(draft)
-  classes =
-    draft.classes.keys().filter(class => search.class is none or search.class == class).sorted()
+  classes = wanted_classes(draft, search.class)
+  (items, next) = search_pairs(draft, routes.of_saved(draft), classes, search)
+  Page { items, next: next.map(at => "{at}") }
+}
+
+fn wanted_classes(draft: Draft, wanted: Name?) -> List<Name> {
+  claim every class: Name {
+    result.has(class) == (draft.classes.has(class) and (wanted is none or wanted == class))
+  }
+
+  draft.classes.keys().filter(class => wanted is none or wanted == class).sorted()
+}
+
+// Pairs each route with each class. Returns a page of the matches, and where the next page starts.
+fn search_pairs(
+  draft: Draft,
+  all: [Route],
+  classes: [Name],
+  search: Search,
+) -> (List<Summary>, Int?) {
+  proved require every class in classes { search.class is none or search.class == class }
+  claim every item in result.0 { search.shows_rightly(draft, all, item) }
+
+  // Nothing falls between two pages, and following them comes to an end.
+  claim search.has_matches_up_to(
+    draft,
+    all,
+    classes,
+    result.0,
+    result.1 else all.size * classes.size,
+  )
+  claim if result.1 is some(next) { result.0.size == search.limit and next > search.after }
 
   var items = List<Summary>()
   for at in search.after..all.size * classes.size {
+    invariant items.size <= search.limit and items.size <= at - search.after
+    invariant every item in items { search.shows_rightly(draft, all, item) }
+    invariant search.has_matches_up_to(draft, all, classes, items, at)
+
     index = at / classes.size
     summary = summarize(draft, index + 1, all[index], classes[at % classes.size])
     if search.verdict is some(wanted) and wanted != summary.verdict { continue }
-    if items.size == search.limit { return Page { items, next: "{at}" } }
+    if items.size == search.limit { return (items, at) }
     items.push(summary)
   }
 
-  Page { items, next: none }
+  (items, none)
 }
 
 fn summarize(draft: Draft, number: Int, points: Route, class: Name) -> Summary {
