@@ -40,6 +40,8 @@ pub fn find(course: [Crossing]) -> List<Clash> {
     }
   }
 
+  claim every i in 1..result.size { result[i - 1].shortfall >= result[i].shortfall }
+
   var found = List<Clash>()
   for floor_at in 0..course.size { found.append(clashes_of_floor(course, floor_at)) }
   found.sort_by(clash => -clash.shortfall)
@@ -81,6 +83,32 @@ pub proof fn each_clash_is_real(course: [Crossing], clash: Clash, altitudes: [Al
     >= clash.shortfall
 
   descends_within_reach(course, altitudes, clash.floor_at, clash.ceiling_at)
+}
+
+// A shortfall isn't understated either, and two restrictions that don't clash can both be met.
+pub proof fn shortfall_is_exact(course: [Crossing], floor_at: Int, ceiling_at: Int) {
+  require 0 <= floor_at < course.size and 0 <= ceiling_at < course.size
+  claim any altitudes: List<Altitude> {
+    is_descent(course, altitudes)
+      and altitudes[ceiling_at] == course[ceiling_at].ceiling
+      and max(course[floor_at].floor - altitudes[floor_at], 0)
+        == max(shortfall(course, floor_at, ceiling_at), 0)
+  }
+
+  claim every altitudes: List<Altitude> {
+    if is_descent(course, altitudes) {
+      altitudes[floor_at] - altitudes[ceiling_at] <= reach(course, floor_at, ceiling_at)
+    }
+  } by {
+    descends_within_reach(course, altitudes, floor_at, ceiling_at)
+  }
+
+  high = approach(course, ceiling_at)
+  prove every i in 1..course.size {
+    0 <= reach(course, i - 1, ceiling_at) - reach(course, i, ceiling_at) <= course[i].max_drop
+  }
+
+  prove is_descent(course, high)
 }
 
 // Nobody is told that a route is impossible without being shown why.

@@ -42,11 +42,15 @@ pub Draft is Json { is_saved = true }
 // These use the designer's own numbers, with nothing rounded.
 
 pub spec fn can_fly(draft: Draft, route: [Name], class: Name, altitudes: [Altitude]) -> Bool {
-  altitudes.size == route.size
-    and (every i in 0..route.size { can_cross(draft, route[i], altitudes[i]) })
-    and every i in 1..route.size {
-      can_lose(draft, route[i - 1], route[i], class, altitudes[i - 1] - altitudes[i])
-    }
+  can_descend(draft, route, class, altitudes)
+    and every i in 0..route.size { can_cross(draft, route[i], altitudes[i]) }
+}
+
+// The altitudes keep to the class's descent limits, whatever the points' restrictions say.
+pub spec fn can_descend(draft: Draft, route: [Name], class: Name, altitudes: [Altitude]) -> Bool {
+  altitudes.size == route.size and every i in 1..route.size {
+    can_lose(draft, route[i - 1], route[i], class, altitudes[i - 1] - altitudes[i])
+  }
 }
 
 spec fn can_cross(draft: Draft, name: Name, altitude: Int) -> Bool {
@@ -80,6 +84,10 @@ pub fn Draft.course(self, route: [Name], class: Name) -> List<Crossing> {
   claim result.size == route.size
   claim every altitudes: List<Altitude> {
     descent.flies(result, altitudes) == can_fly(self, route, class, altitudes)
+  }
+
+  claim every altitudes: List<Altitude> {
+    descent.is_descent(result, altitudes) == can_descend(self, route, class, altitudes)
   }
 
   claim every i, crossing in result {

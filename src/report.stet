@@ -3,8 +3,10 @@
 import json { Json }
 import ./clashes
 import ./descent { Altitude, Crossing }
-import ./draft { Draft, Name, can_fly }
+import ./draft { Draft, Name, can_descend, can_fly }
 import ./relaxation
+
+part proofs/report
 
 pub type Report = flyable(Flyable) | impossible(Impossible)
 pub Report is Json { tag = :member("verdict") }
@@ -23,11 +25,87 @@ pub data Relaxation { total_ft: Int, changes: List<Change>, altitudes_ft: List<A
 pub type Limit = lowest_ft | highest_ft
 pub data Change { point: Name, limit: Limit, from: Altitude, to: Altitude }
 
+// ## What a report has to say
+// These use the draft's own names and numbers.
+
+// What the designer entered, if anything.
+spec fn entered(draft: Draft, name: Name, limit: Limit) -> Altitude? {
+  point = try draft.points.get(name)
+  if limit is :lowest_ft { point.lowest_ft } else { point.highest_ft }
+}
+
+// By how many feet an altitude misses one of a point's restrictions.
+spec fn miss(draft: Draft, name: Name, limit: Limit, altitude: Int) -> Int {
+  ft = entered(draft, name, limit) else return 0
+  max(if limit is :lowest_ft { ft - altitude } else { altitude - ft }, 0)
+}
+
+// Some descent misses the floor at `low` and the ceiling at `high` by no more than `feet` in all.
+spec fn can_come_within(
+  draft: Draft,
+  route: [Name],
+  class: Name,
+  low: Int,
+  high: Int,
+  feet: Int,
+) -> Bool {
+  0 <= low < route.size and 0 <= high < route.size and any altitudes: List<Altitude> {
+    can_descend(draft, route, class, altitudes)
+      and miss(draft, route[low], :lowest_ft, altitudes[low])
+          + miss(draft, route[high], :highest_ft, altitudes[high])
+        <= feet
+  }
+}
+
+// It quotes two of the route's restrictions, which the best descent misses by just its shortfall.
+spec fn Clash.is_between(
+  self,
+  draft: Draft,
+  route: [Name],
+  class: Name,
+  low: Int,
+  high: Int,
+) -> Bool {
+  route.get(low) == @lowest.point
+    and route.get(high) == @highest.point
+    and entered(draft, @lowest.point, :lowest_ft) == @lowest.ft
+    and entered(draft, @highest.point, :highest_ft) == @highest.ft
+    and (@kind is :too_steep) == (low < high)
+    and @shortfall_ft > 0
+    and can_come_within(draft, route, class, low, high, @shortfall_ft)
+    and not can_come_within(draft, route, class, low, high, @shortfall_ft - 1)
+}
+
+// Each one is real, and every floor and ceiling that no descent could both meet are among them.
+spec fn are_the_clashes(draft: Draft, route: [Name], class: Name, shown: [Clash]) -> Bool {
+  (every clash in shown {
+    any low in 0..route.size {
+      any high in 0..route.size { clash.is_between(draft, route, class, low, high) }
+    }
+  })
+    and every low in 0..route.size {
+      every high in 0..route.size {
+        can_come_within(draft, route, class, low, high, 0) or any clash in shown {
+          clash.lowest.point == route[low] and clash.highest.point == route[high]
+        }
+      }
+    }
+}
+
+// ## Reports
+
 pub fn of(draft: Draft, route: [Name], class: Name) -> Report {
   claim if result is :flyable(found) { can_fly(draft, route, class, found.altitudes_ft) }
   claim if result is :impossible(found) {
     not found.clashes.is_empty()
       and every altitudes: List<Altitude> { not can_fly(draft, route, class, altitudes) }
+  }
+
+  claim if result is :impossible(found) { are_the_clashes(draft, route, class, found.clashes) }
+  claim if result is :impossible(found) {
+    every i in 1..found.clashes.size {
+      found.clashes[i - 1].shortfall_ft >= found.clashes[i].shortfall_ft
+    }
   }
 
   // No flight leaves the windows, and both of their edges are flights.
@@ -52,8 +130,10 @@ pub fn of(draft: Draft, route: [Name], class: Name) -> Report {
   course = draft.course(route, class)
   plan = descent.plan(course) else {
     proof clashes.impossible_course_has_a_clash(course)
+    named = name_clashes(route, course)
+    proof named_clashes_are_the_drafts(draft, route, class, course, named)
     return :impossible(Impossible {
-      clashes: clashes.find(course).map(clash => name_clash(route, course, clash)),
+      clashes: named,
       relaxation: name_relaxation(route, course, relaxation.smallest(course)),
     })
   }
@@ -63,6 +143,15 @@ pub fn of(draft: Draft, route: [Name], class: Name) -> Report {
   })
 
   :flyable(Flyable { altitudes_ft: plan.altitudes, windows })
+}
+
+fn name_clashes(route: [Name], course: [Crossing]) -> List<Clash> {
+  proved require route.size == course.size
+  claim names_the_clashes(route, course, result)
+  claim result.size == clashes.find(course).size
+  claim every i in 1..result.size { result[i - 1].shortfall_ft >= result[i].shortfall_ft }
+
+  clashes.find(course).map(clash => name_clash(route, course, clash))
 }
 
 fn name_clash(route: [Name], course: [Crossing], clash: clashes.Clash) -> Clash {
