@@ -27,6 +27,16 @@ pub spec fn feet_moved(relaxed: [Crossing], course: [Crossing]) -> Int {
   })
 }
 
+spec fn miss(crossing: Crossing, altitude: Int) -> Int {
+  max(crossing.floor - altitude, 0) + max(altitude - crossing.ceiling, 0)
+}
+
+// By how many feet the altitudes miss the restrictions at the first `count` points.
+pub spec fn missed(course: [Crossing], altitudes: [Altitude], count: Int) -> Int {
+  if not (0 <= count <= course.size and count <= altitudes.size) { return 0 }
+  range_list(0, count).sum(i => miss(course[i], altitudes[i]))
+}
+
 // A flyable course is returned as it is.
 pub fn smallest(course: [Crossing]) -> Relaxation {
   claim relaxes(result.course, course) and flies(result.course, result.altitudes)
@@ -35,6 +45,10 @@ pub fn smallest(course: [Crossing]) -> Relaxation {
     if relaxes(other.course, course) and flies(other.course, other.altitudes) {
       result.total_feet <= feet_moved(other.course, course)
     }
+  }
+
+  claim every other: List<Altitude> {
+    if is_descent(course, other) { result.total_feet <= missed(course, other, course.size) }
   }
 
   altitudes = closest_descent(course)

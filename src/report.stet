@@ -5,6 +5,7 @@ import ./clashes
 import ./descent { Altitude, Crossing }
 import ./draft { Draft, Name, can_descend, can_fly }
 import ./relaxation
+import ./routes { has_no_repeats }
 
 part proofs/report
 
@@ -34,10 +35,14 @@ spec fn entered(draft: Draft, name: Name, limit: Limit) -> Altitude? {
   if limit is :lowest_ft { point.lowest_ft } else { point.highest_ft }
 }
 
-// By how many feet an altitude misses one of a point's restrictions.
+// By how many feet an altitude is on the wrong side of a restriction at `ft`.
+spec fn overshoot(limit: Limit, ft: Int, altitude: Int) -> Int {
+  max(if limit is :lowest_ft { ft - altitude } else { altitude - ft }, 0)
+}
+
 spec fn miss(draft: Draft, name: Name, limit: Limit, altitude: Int) -> Int {
   ft = entered(draft, name, limit) else return 0
-  max(if limit is :lowest_ft { ft - altitude } else { altitude - ft }, 0)
+  overshoot(limit, ft, altitude)
 }
 
 // Some descent misses the floor at `low` and the ceiling at `high` by no more than `feet` in all.
@@ -92,9 +97,72 @@ spec fn are_the_clashes(draft: Draft, route: [Name], class: Name, shown: [Clash]
     }
 }
 
+// Each change moves a different one of the route's restrictions, from where the designer put it.
+spec fn are_changes_to(draft: Draft, route: [Name], changes: [Change]) -> Bool {
+  (every change in changes {
+    route.has(change.point) and entered(draft, change.point, change.limit) == change.from
+  })
+    and every j in 0..changes.size {
+      every i in 0..j { not changes[i].moves(changes[j].point, changes[j].limit) }
+    }
+}
+
+spec fn Change.moves(self, name: Name, limit: Limit) -> Bool { @point == name and @limit == limit }
+
+// The altitude meets the restriction where a change puts it, or where it is if none does.
+spec fn meets_after(
+  draft: Draft,
+  changes: [Change],
+  name: Name,
+  limit: Limit,
+  altitude: Int,
+) -> Bool {
+  if any change in changes { change.moves(name, limit) } {
+    every change in changes {
+      if change.moves(name, limit) { overshoot(limit, change.to, altitude) == 0 }
+    }
+  } else {
+    miss(draft, name, limit, altitude) == 0
+  }
+}
+
+// With these changes made to the draft, the route can be flown at these altitudes.
+spec fn mends(
+  draft: Draft,
+  route: [Name],
+  class: Name,
+  changes: [Change],
+  altitudes: [Altitude],
+) -> Bool {
+  are_changes_to(draft, route, changes)
+    and can_descend(draft, route, class, altitudes)
+    and every i, name in route {
+      meets_after(draft, changes, name, :lowest_ft, altitudes[i])
+        and meets_after(draft, changes, name, :highest_ft, altitudes[i])
+    }
+}
+
+spec fn Change.feet(self) -> Int { (@to - @from).abs() }
+
+spec fn Change.loosens(self) -> Bool {
+  if @limit is :lowest_ft { @to < @from } else { @to > @from }
+}
+
+// Its changes mend the route and add up to its total, and no others that do move fewer feet.
+spec fn Relaxation.is_smallest(self, draft: Draft, route: [Name], class: Name) -> Bool {
+  mends(draft, route, class, @changes, @altitudes_ft)
+    and @total_ft == @changes.sum(change => change.feet())
+    and every other: Relaxation {
+      if mends(draft, route, class, other.changes, other.altitudes_ft) {
+        @total_ft <= other.changes.sum(change => change.feet())
+      }
+    }
+}
+
 // ## Reports
 
 pub fn of(draft: Draft, route: [Name], class: Name) -> Report {
+  proved require has_no_repeats(route)
   claim if result is :flyable(found) { can_fly(draft, route, class, found.altitudes_ft) }
   claim if result is :impossible(found) {
     not found.clashes.is_empty()
@@ -106,6 +174,13 @@ pub fn of(draft: Draft, route: [Name], class: Name) -> Report {
     every i in 1..found.clashes.size {
       found.clashes[i - 1].shortfall_ft >= found.clashes[i].shortfall_ft
     }
+  }
+
+  claim if result is :impossible(found) { found.relaxation.is_smallest(draft, route, class) }
+
+  // Taking the suggestion tightens nothing, so it can't cost another route or class its verdict.
+  claim if result is :impossible(found) {
+    every change in found.relaxation.changes { change.loosens() }
   }
 
   // No flight leaves the windows, and both of their edges are flights.
@@ -132,10 +207,21 @@ pub fn of(draft: Draft, route: [Name], class: Name) -> Report {
     proof clashes.impossible_course_has_a_clash(course)
     named = name_clashes(route, course)
     proof named_clashes_are_the_drafts(draft, route, class, course, named)
-    return :impossible(Impossible {
-      clashes: named,
-      relaxation: name_relaxation(route, course, relaxation.smallest(course)),
-    })
+
+    smallest = relaxation.smallest(course)
+    suggested = name_relaxation(route, course, smallest)
+    proof named_changes_mend_the_draft(draft, route, class, course, smallest, suggested.changes)
+    prove every other: Relaxation {
+      if mends(draft, route, class, other.changes, other.altitudes_ft) {
+        suggested.total_ft <= other.changes.sum(change => change.feet())
+      }
+    } by {
+      changes_cover_the_miss(
+        draft, route, class, course, other.changes, other.altitudes_ft, route.size,
+      )
+    }
+
+    return :impossible(Impossible { clashes: named, relaxation: suggested })
   }
 
   windows = List.filled_by(route.size, i => {
@@ -164,8 +250,21 @@ fn name_clash(route: [Name], course: [Crossing], clash: clashes.Clash) -> Clash 
 }
 
 fn name_relaxation(route: [Name], course: [Crossing], found: relaxation.Relaxation) -> Relaxation {
+  proved require route.size == course.size
+    and relaxation.relaxes(found.course, course)
+    and has_no_repeats(route)
+  claim result.total_ft == found.total_feet and result.altitudes_ft == found.altitudes
+  claim names_the_changes(route, course, found.course, result.changes, route.size)
+  claim result.changes.sum(change => change.feet()) == relaxation.feet_moved(found.course, course)
+
   var changes = List<Change>()
   for i, point in route {
+    invariant names_the_changes(route, course, found.course, changes, i)
+    invariant changes.sum(change => change.feet()) == range_list(0, i).sum(k => {
+      (course[k].floor - found.course[k].floor).abs()
+        + (course[k].ceiling - found.course[k].ceiling).abs()
+    })
+
     (given, relaxed) = (course[i], found.course[i])
     if relaxed.floor != given.floor {
       changes.push(Change { point, limit: :lowest_ft, from: given.floor, to: relaxed.floor })

@@ -2,16 +2,6 @@
 // than its Cost says, and the one that's traced backward misses by exactly that.
 part of relaxation
 
-spec fn miss(crossing: Crossing, altitude: Int) -> Int {
-  max(crossing.floor - altitude, 0) + max(altitude - crossing.ceiling, 0)
-}
-
-// By how many feet the altitudes miss the restrictions at the first `count` points.
-spec fn missed(course: [Crossing], altitudes: [Altitude], count: Int) -> Int {
-  if not (0 <= count <= course.size and count <= altitudes.size) { return 0 }
-  range_list(0, count).sum(i => miss(course[i], altitudes[i]))
-}
-
 spec fn Cost.at(self, altitude: Int) -> Int {
   @least
     + @floors.sum(floor => max(floor - altitude, 0))

@@ -89,3 +89,95 @@ proof fn named_clashes_are_the_drafts(
     shortfall_is_the_least_miss(draft, route, class, course, low, high)
   }
 }
+
+// ## Relaxations
+
+spec fn limit_of(crossing: Crossing, limit: Limit) -> Int {
+  if limit is :lowest_ft { crossing.floor } else { crossing.ceiling }
+}
+
+// There's one change for each difference between the two courses at their first `count` points.
+spec fn names_the_changes(
+  route: [Name],
+  course: [Crossing],
+  relaxed: [Crossing],
+  changes: [Change],
+  count: Int,
+) -> Bool {
+  0 <= count <= route.size
+    and route.size == course.size
+    and route.size == relaxed.size
+    and (every change in changes {
+      change.loosens() and any i in 0..count {
+        change.point == route[i]
+          and change.from == limit_of(course[i], change.limit)
+          and change.to == limit_of(relaxed[i], change.limit)
+      }
+    })
+    and (every i in 0..count {
+      (relaxed[i].floor == course[i].floor
+          or any change in changes { change.moves(route[i], :lowest_ft) })
+        and (relaxed[i].ceiling == course[i].ceiling
+          or any change in changes { change.moves(route[i], :highest_ft) })
+    })
+    and every j in 0..changes.size {
+      every i in 0..j { not changes[i].moves(changes[j].point, changes[j].limit) }
+    }
+}
+
+proof fn named_changes_mend_the_draft(
+  draft: Draft,
+  route: [Name],
+  class: Name,
+  course: [Crossing],
+  found: relaxation.Relaxation,
+  changes: [Change],
+) {
+  require is_course_of(draft, route, class, course) and has_no_repeats(route)
+  require relaxation.relaxes(found.course, course) and descent.flies(found.course, found.altitudes)
+  require names_the_changes(route, course, found.course, changes, route.size)
+  claim mends(draft, route, class, changes, found.altitudes)
+
+  prove descent.is_descent(course, found.altitudes)
+}
+
+spec fn feet_at(changes: [Change], name: Name, limit: Limit) -> Int {
+  changes.sum(change => if change.moves(name, limit) { change.feet() } else { 0 })
+}
+
+spec fn feet_before(changes: [Change], route: [Name], count: Int) -> Int {
+  changes.sum(change => if any i in 0..min(count, route.size) { route[i] == change.point } {
+    change.feet()
+  } else {
+    0
+  })
+}
+
+// Whatever a mended route's altitudes miss at a point, the changes there have to have moved.
+proof fn changes_cover_the_miss(
+  draft: Draft,
+  route: [Name],
+  class: Name,
+  course: [Crossing],
+  changes: List<Change>,
+  altitudes: List<Altitude>,
+  count: Int,
+) {
+  require is_course_of(draft, route, class, course) and has_no_repeats(route)
+  require mends(draft, route, class, changes, altitudes) and 0 <= count <= route.size
+  claim relaxation.missed(course, altitudes, count) <= feet_before(changes, route, count)
+  claim feet_before(changes, route, count) <= changes.sum(change => change.feet())
+
+  if count > 0 {
+    at = count - 1
+    changes_cover_the_miss(draft, route, class, course, changes, altitudes, at)
+    prove feet_before(changes, route, count)
+      == feet_before(changes, route, at)
+        + feet_at(changes, route[at], :lowest_ft)
+        + feet_at(changes, route[at], :highest_ft)
+    prove miss(draft, route[at], :lowest_ft, altitudes[at])
+      <= feet_at(changes, route[at], :lowest_ft)
+    prove miss(draft, route[at], :highest_ft, altitudes[at])
+      <= feet_at(changes, route[at], :highest_ft)
+  }
+}
