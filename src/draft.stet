@@ -123,20 +123,32 @@ fn Draft.max_drop(self, from: Name, to: Name, class: Name) -> Drop {
   leg.distance_nm.units * limit / 100
 }
 
-// A route's windows, clashes and relaxation are worked out from its course alone. That's the same
-// in any two drafts that agree on the route's own points and legs, whatever their other branches
-// have.
+// ## Other branches
+
+// The two drafts say the same of the route's own points and legs, for this class. Their other
+// points, legs and classes may differ in any way.
+pub spec fn agree_on(a: Draft, b: Draft, route: [Name], class: Name) -> Bool {
+  a.classes.get(class) == b.classes.get(class)
+    and (every name in route {
+      a.points.get(name)?.lowest_ft == b.points.get(name)?.lowest_ft
+        and a.points.get(name)?.highest_ft == b.points.get(name)?.highest_ft
+    })
+    and every i in 1..route.size {
+      are_alike(
+        leg_between(a, route[i - 1], route[i]),
+        leg_between(b, route[i - 1], route[i]),
+        class,
+      )
+    }
+}
+
+spec fn are_alike(a: Leg?, b: Leg?, class: Name) -> Bool {
+  a?.distance_nm == b?.distance_nm
+    and a?.max_descent_ft_per_nm.get(class) == b?.max_descent_ft_per_nm.get(class)
+}
+
 pub proof fn other_branches_are_ignored(a: Draft, b: Draft, route: [Name], class: Name) {
-  require a.classes.get(class) == b.classes.get(class)
-  require every name in route {
-    a.points.get(name)?.lowest_ft == b.points.get(name)?.lowest_ft
-      and a.points.get(name)?.highest_ft == b.points.get(name)?.highest_ft
-  }
-
-  require every i in 1..route.size {
-    identical(leg_between(a, route[i - 1], route[i]), leg_between(b, route[i - 1], route[i]))
-  }
-
+  require agree_on(a, b, route, class)
   claim if a.course(route, class) returns in_a and b.course(route, class) returns in_b {
     in_a == in_b
   }

@@ -258,6 +258,34 @@ test "a reviewer sees a route's windows, or its clash and the change that mends 
   })
 }
 
+test "restrictions on the other branches change nothing that's shown of a route" {
+  with_server(() => {
+    (ray, don) = (with_harbor(), add_account("don", :designer))
+
+    // WEST and RW09 get restrictions that no flight from NORTH to RW27 could share.
+    tighter = harbor
+      .replace(`9000, "highest_ft": 12000`, `0, "highest_ft": 100`)
+      .replace(`"RW09": {"lowest_ft": 3000, "highest_ft": 4000}`, `"RW09": {"lowest_ft": 90000}`)
+    for based_on, text in [
+      tighter,
+      harbor.replace("15000", "19000"),
+      tighter.replace("15000", "19000"),
+    ] {
+      expect revise(don, based_on + 1, text).status() == 201
+    }
+
+    for (plain, changed, verdict) in [(1, 2, "flyable"), (3, 4, "impossible")] {
+      shown = ray.get("/arrivals/1/revisions/{changed}/routes/2/classes/jet")
+      expect shown.text_at("verdict") == verdict
+      expect shown.body == ray.get("/arrivals/1/revisions/{plain}/routes/2/classes/jet").body
+    }
+
+    // They do bind the routes that use them.
+    expect listed(ray.get("/arrivals/1/revisions/2/routes?verdict=impossible&class=jet"))
+      == "3 jet, 4 jet"
+  })
+}
+
 test "a route or a class that the revision doesn't have isn't found" {
   with_server(() => {
     ray = with_harbor()

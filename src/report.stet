@@ -231,6 +231,14 @@ pub fn of(draft: Draft, route: [Name], class: Name) -> Report {
   :flyable(Flyable { altitudes_ft: plan.altitudes, windows })
 }
 
+// Nothing off a route changes its verdict, altitudes, windows, clashes or relaxation.
+pub proof fn other_branches_change_no_report(a: Draft, b: Draft, route: [Name], class: Name) {
+  require draft.agree_on(a, b, route, class) and has_no_repeats(route)
+  claim if of(a, route, class) returns in_a and of(b, route, class) returns in_b { in_a == in_b }
+
+  draft.other_branches_are_ignored(a, b, route, class)
+}
+
 fn name_clashes(route: [Name], course: [Crossing]) -> List<Clash> {
   proved require route.size == course.size
   claim names_the_clashes(route, course, result)

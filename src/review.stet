@@ -173,6 +173,23 @@ fn summarize(draft: Draft, number: Int, points: Route, class: Name) -> Summary {
   Summary { route: number, points, class, verdict, altitudes_ft }
 }
 
+// Nothing off a route changes the verdict or the altitudes that a search shows for it.
+pub proof fn other_branches_change_no_summary(
+  a: Draft,
+  b: Draft,
+  number: Int,
+  points: Route,
+  class: Name,
+) {
+  require draft.agree_on(a, b, points, class)
+  claim if summarize(a, number, points, class) returns in_a
+      and summarize(b, number, points, class) returns in_b {
+    in_a == in_b
+  }
+
+  draft.other_branches_are_ignored(a, b, points, class)
+}
+
 data Detail is Json { route: Int, points: Route, class: Name, report: Flat<Report> }
 
 fn show_route(
