@@ -48,6 +48,25 @@ fn list_approvals(
 data Subject { arrival: Int, revision: Int, draft: Draft, route: Int, points: Route, class: Name }
 
 fn approve(reviewer: Reviewer, edit tx: Tx, arrival: Int, revision: Int, route: Int, class: Name) {
+  // What's saved is what the URL names.
+  claim before save(by, _, subject, _) {
+    by.id == reviewer.id
+      and subject.arrival == arrival
+      and subject.revision == revision
+      and subject.route == route
+      and subject.class == class
+  }
+
+  claim if succeeds { save returned _ }
+
+  // A route that can be flown isn't refused.
+  claim after arrivals.find_revision_in(_, _, _) returned found {
+    if routes.find(found.draft.value, route, class) is some(points)
+        and any altitudes: List<Altitude> { can_fly(found.draft.value, points, class, altitudes) } {
+      save called
+    }
+  }
+
   saved = arrivals.find_revision_in(edit tx, arrival, revision).draft.value
   points = error.found(routes.find(saved, route, class))
   plan = descent.plan(saved.course(points, class))
@@ -59,6 +78,8 @@ fn approve(reviewer: Reviewer, edit tx: Tx, arrival: Int, revision: Int, route: 
 
 // If the route is already approved, the first approval stands.
 fn save(reviewer: Reviewer, edit tx: Tx, subject: Subject, altitudes: List<Altitude>) {
+  proved require routes.find(subject.draft, subject.route, subject.class) == subject.points
+
   // An impossible route has no such altitudes, so it can't get here.
   proved require can_fly(subject.draft, subject.points, subject.class, altitudes)
 

@@ -19,6 +19,15 @@ import ./review
 // `save` asks for proof that the route can be flown, so no other code may add an approval.
 claim never uses access.approvals_to_edit except [approvals.save, approvals.withdraw]
 
+// The draft that was judged is the one that this transaction read for that arrival and revision.
+claim before approvals.save(_, _, subject, _) inside db.change {
+  any arrivals.find_revision_in(_, arrival, revision) returned found {
+    arrival == subject.arrival
+      and revision == subject.revision
+      and identical(found.draft.value, subject.draft)
+  }
+}
+
 fn add_routes(edit router: http.Router<Text>) {
   accounts.add_routes(edit router)
   arrivals.add_routes(edit router)

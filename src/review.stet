@@ -85,6 +85,16 @@ fn list_routes(
   revision: Int,
   search: Search,
 ) -> Page<Summary> {
+  // The reply is worked out from the revision that the URL names.
+  claim if succeeds {
+    any arrivals.find_revision(in_arrival, number) returned found {
+      in_arrival == arrival
+        and number == revision
+        and page_of_routes(found.draft.value, search) returns page
+        and identical(page, result)
+    }
+  }
+
   saved = arrivals.find_revision(arrival, revision).draft.value
   request.compute(() => page_of_routes(saved, search))
 }
@@ -200,9 +210,34 @@ fn show_route(
   route: Int,
   class: Name,
 ) -> Detail {
+  // The reply is worked out from the revision that the URL names.
+  claim if succeeds {
+    any arrivals.find_revision(in_arrival, number) returned found {
+      in_arrival == arrival
+        and number == revision
+        and detail_of(found.draft.value, route, class) returns detail
+        and identical(detail, result)
+    }
+  }
+
   saved = arrivals.find_revision(arrival, revision).draft.value
-  request.compute(() => {
-    points = error.found(routes.find(saved, route, class))
-    Detail { route, points, class, report: Flat(report.of(saved, points, class)) }
-  })
+  shown = request.compute(() => detail_of(saved, route, class))
+  prove shown.route == route
+  prove routes.find(saved, route, class) == shown.points
+  prove shown.report.value == report.of(saved, shown.points, class)
+  prove detail_of(saved, route, class) returns _
+  shown
+}
+
+fn detail_of(draft: Draft, route: Int, class: Name) -> Detail {
+  claim fails == (routes.find(draft, route, class) is none)
+  claim if succeeds {
+    result.route == route
+      and result.class == class
+      and routes.find(draft, route, class) == result.points
+      and result.report.value == report.of(draft, result.points, class)
+  }
+
+  points = error.found(routes.find(draft, route, class))
+  Detail { route, points, class, report: Flat(report.of(draft, points, class)) }
 }
