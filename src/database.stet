@@ -1,4 +1,5 @@
 // The tables, and the rules that the database keeps about them.
+import sql
 import server/db
 import server/db_rules
 import server/idempotency_sql
@@ -58,5 +59,56 @@ pub Migrations is db.Schema {
         """,
     ),
     db_rules.on_update("approval_is_final", "approval", "false"),
+    db.step("check_new_approvals", check_new_approvals),
   ]
 }
+
+// A proof can't see what a statement does, so each new approval is checked against the stored
+// draft: its points run from an entry to an exit, and its altitudes fly them. With db_rules, a
+// revision's approvals would have to take turns. This needs no lock, since a revision never
+// changes.
+const check_new_approvals: Sql = """
+  create function check_approval() returns trigger language plpgsql as $$
+  declare
+    body jsonb := (
+      select draft::jsonb from revision where arrival_id = new.arrival_id and number = new.revision);
+    count integer := cardinality(new.points);
+    here jsonb;
+    leg jsonb;
+    most_drop numeric;
+    is_valid boolean;
+  begin
+    is_valid := count >= 2 and cardinality(new.altitudes_ft) = count
+      and exists (select from account where id = new.reviewer_id and role = 'reviewer')
+      and not exists (
+        select from jsonb_each(body -> 'points') as other
+        where other.value #> array['legs_to', new.points[1]] is not null);
+
+    for i in 1..count loop
+      here := body #> array['points', new.points[i]];
+      is_valid := is_valid
+        and new.altitudes_ft[i] >= coalesce((here ->> 'lowest_ft')::bigint, -2000)
+        and new.altitudes_ft[i] <= coalesce((here ->> 'highest_ft')::bigint, 100000);
+
+      if i < count then
+        leg := here #> array['legs_to', new.points[i + 1]];
+        most_drop := (leg ->> 'distance_nm')::numeric * coalesce(
+          leg #>> array['max_descent_ft_per_nm', new.class],
+          body #>> array['classes', new.class, 'max_descent_ft_per_nm'])::numeric;
+        is_valid := is_valid
+          and new.altitudes_ft[i] - new.altitudes_ft[i + 1] between 0 and most_drop;
+      else
+        is_valid := is_valid and coalesce(here -> 'legs_to', '\{}') = '\{}';
+      end if;
+    end loop;
+
+    -- It's null if the draft has no such leg or class.
+    if is_valid is not true then
+      raise 'an approval needs a reviewer, a whole route and altitudes that fly it';
+    end if;
+
+    return null;
+  end $$;
+  create trigger check_approval after insert on approval
+    for each row execute function check_approval()
+  """

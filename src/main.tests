@@ -379,6 +379,86 @@ test "an approval that races an edit and another approval is saved once, on its 
   })
 }
 
+// Adds an approval of the first arrival straight to the database, and returns false if it's
+// refused.
+fn can_insert(
+  points: Str,
+  class: Str,
+  altitudes: [Int],
+  revision: Int = 1,
+  reviewer: Int = 3,
+) -> Bool {
+  names = points.words().map(name => copy name)
+  not is_refused("""
+    insert into approval (arrival_id, revision, route, class, points, altitudes_ft, reviewer_id)
+    select 1, {revision}, count(*) + 1, {class}, {names}::text[], {altitudes}::bigint[], {reviewer} from approval
+    """)
+}
+
+test "the database refuses an approval whose altitudes don't fly a whole route of its revision" {
+  with_server(() => {
+    _ = with_harbor()
+    slower = harbor.replace("12.5", `12.57, "max_descent_ft_per_nm": {"jet": 218}`)
+    expect revise(add_account("don", :designer), 1, slower).status() == 201
+
+    // Each limit can be met to the foot, and no further.
+    west: Str = "WEST MERGE RW09"
+    expect can_insert(west, "jet", [12_000, 8_250, 3_750])
+    expect not can_insert(west, "jet", [12_000, 8_249, 3_750])
+    expect not can_insert(west, "jet", [12_000, 8_250, 3_749])
+    expect can_insert(west, "turboprop", [12_000, 8_249, 3_749])
+    expect can_insert(west, "turboprop", [9_000, 9_000, 3_000])
+    expect not can_insert(west, "turboprop", [9_000, 9_001, 4_000])
+    expect not can_insert(west, "turboprop", [8_999, 8_000, 3_000])
+    expect not can_insert(west, "turboprop", [12_001, 9_000, 4_000])
+    expect not can_insert(west, "turboprop", [9_000, 8_000, 2_999])
+    expect not can_insert(west, "turboprop", [9_000, 8_000, 4_001])
+
+    // In the second revision, a jet can lose only 2,740.26 feet on the first leg.
+    expect can_insert(west, "jet", [11_000, 8_260, 4_000], revision: 2)
+    expect not can_insert(west, "jet", [11_000, 8_259, 4_000], revision: 2)
+    expect can_insert(west, "jet", [11_000, 8_259, 4_000], revision: 1)
+    expect can_insert(west, "turboprop", [11_000, 8_259, 4_000], revision: 2)
+
+    // An impossible route can't be let in by parts.
+    expect not can_insert("NORTH MERGE RW09", "jet", [15_000, 9_000, 4_000])
+    expect not can_insert("NORTH MERGE RW09", "jet", [15_000, 9_000])
+    expect not can_insert("NORTH MERGE", "jet", [15_000, 9_000])
+    expect not can_insert("MERGE RW09", "jet", [8_000, 4_000])
+    expect not can_insert("NORTH RW09", "jet", [15_000, 4_000])
+    expect not can_insert("", "jet", [])
+
+    expect not can_insert(west, "jet", [9_000, 8_000, 4_000, 4_000])
+    expect not can_insert("EAST MERGE RW09", "jet", [9_000, 8_000, 4_000])
+    expect not can_insert(west, "glider", [9_000, 8_000, 4_000])
+  })
+}
+
+test "the database refuses an approval in the name of an admin or a designer" {
+  with_server(() => {
+    _ = with_harbor()
+    for reviewer in 1..=3 {
+      expect can_insert("WEST MERGE RW09", "jet", [9_000, 8_000, 4_000], reviewer: reviewer)
+        == (reviewer == 3)
+    }
+  })
+}
+
+test "a route is approved with names that mean something to SQL, and at the ends of every range" {
+  with_server(() => {
+    (dee, ray) = (add_account("dee", :designer), add_account("ray", :reviewer))
+    odd = `{"classes": {"0": {"max_descent_ft_per_nm": 0}}, "points": {`
+      + `"NULL": {"lowest_ft": 100000, "legs_to": {"-1": {"distance_nm": 0.01}}}, `
+      + `"-1": {"legs_to": {"legs_to": {"distance_nm": 10000, "max_descent_ft_per_nm": {"0": 10000}}}}, `
+      + `"legs_to": {"highest_ft": -2000}}}`
+    expect add_arrival(dee, odd).status() == 201
+    expect ray.put(approval(1, "0"), "").status() == 204
+    approved = ray.get("{first}/approvals")
+    expect approved.json_at("items.0.points") == `["NULL","-1","legs_to"]`
+    expect approved.json_at("items.0.altitudes_ft") == "[100000,100000,-2000]"
+  })
+}
+
 // ## Approvals on several arrivals and revisions
 
 type OneOrTwo = Int where 1 <= it <= 2

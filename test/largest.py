@@ -6,6 +6,7 @@ import os
 import subprocess
 import time
 import urllib.error
+import urllib.parse
 import urllib.request
 from concurrent.futures import ThreadPoolExecutor
 
@@ -78,6 +79,18 @@ def check():
     call(reviewer, "PUT", f"{last}/approval", status=204)
     [approval] = call(reviewer, "GET", f"{revision}/approvals")["items"]
     assert_flies(flyable, approval["points"], approval["altitudes_ft"])
+
+    # The database checks each approval against the whole draft. Many are asked for at once, and
+    # they fill more than one page.
+    wanted = [(route, name) for route in range(1, 7) for name in CLASSES]
+    urls = [f"{revision}/routes/{route}/classes/{name}/approval" for route, name in wanted]
+    with ThreadPoolExecutor(8) as pool:
+        list(pool.map(lambda url: call(reviewer, "PUT", url, status=204), urls))
+    first = call(reviewer, "GET", f"{revision}/approvals?limit=100")
+    after = urllib.parse.quote(first["next"])
+    second = call(reviewer, "GET", f"{revision}/approvals?limit=100&after={after}")
+    listed = [(item["route"], item["class"]) for item in first["items"] + second["items"]]
+    assert listed == wanted + [(1_000, CLASSES[-1])] and "next" not in second
 
     # Finding no impossible route means judging all 20,000 pairs. Several reviewers ask at once.
     with ThreadPoolExecutor(8) as pool:
