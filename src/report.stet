@@ -29,6 +29,12 @@ pub data Change { point: Name, limit: Limit, from: Altitude, to: Altitude }
 // ## What a report has to say
 // These use the draft's own names and numbers.
 
+spec fn can_fly_through(draft: Draft, route: [Name], class: Name, at: Int, altitude: Int) -> Bool {
+  0 <= at < route.size and any altitudes: List<Altitude> {
+    can_fly(draft, route, class, altitudes) and altitudes[at] == altitude
+  }
+}
+
 // What the designer entered, if anything.
 spec fn entered(draft: Draft, name: Name, limit: Limit) -> Altitude? {
   point = try draft.points.get(name)
@@ -202,6 +208,15 @@ pub fn of(draft: Draft, route: [Name], class: Name) -> Report {
       and can_fly(draft, route, class, found.windows.map(window => window.highest_ft))
   }
 
+  // A window has no gaps.
+  claim if result is :flyable(found) {
+    every i, window in found.windows {
+      every altitude in window.lowest_ft..=window.highest_ft {
+        can_fly_through(draft, route, class, i, altitude)
+      }
+    }
+  }
+
   course = draft.course(route, class)
   plan = descent.plan(course) else {
     proof clashes.impossible_course_has_a_clash(course)
@@ -222,6 +237,14 @@ pub fn of(draft: Draft, route: [Name], class: Name) -> Report {
     }
 
     return :impossible(Impossible { clashes: named, relaxation: suggested })
+  }
+
+  prove every i in 0..route.size {
+    every altitude in plan.lowest[i]..=plan.highest[i] {
+      can_fly_through(draft, route, class, i, altitude)
+    }
+  } by {
+    descent.whole_window_is_usable(course, plan, i, altitude)
   }
 
   windows = List.filled_by(route.size, i => {
