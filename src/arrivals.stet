@@ -60,6 +60,8 @@ fn save_revision(
   number: Int,
   draft: Draft,
 ) -> Saved {
+  claim before access.revisions_to_add(_) { routes.all(draft) returned _ }
+
   found = routes.all(draft) catch flaw { fail refusal(flaw) }
   tx.execute("""
     insert into {access.revisions_to_add(designer)} (arrival_id, number, draft, designer_id)

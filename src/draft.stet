@@ -38,6 +38,9 @@ pub type Points = Map<Name, Point> where 2 <= it.size <= max_points, "must have 
 pub data Draft { classes: Classes, points: Points }
 pub Draft is Json { is_saved = true }
 
+// A draft is stored as JSON, and is judged by what's read back.
+pub proof fn reads_back(draft: Draft) { claim json.try_decode<Draft>(json.encode(draft)) == draft }
+
 // ## What it means to fly a route
 // These use the designer's own numbers, with nothing rounded.
 

@@ -16,6 +16,9 @@ import ./arrivals
 import ./database
 import ./review
 
+// `save_revision` lists a draft's routes first, so no other code may add a revision.
+claim never uses access.revisions_to_add except [arrivals.save_revision]
+
 // `save` asks for proof that the route can be flown, so no other code may add an approval.
 claim never uses access.approvals_to_edit except [approvals.save, approvals.withdraw]
 
