@@ -107,6 +107,7 @@ fn closest_descent(course: [Crossing]) -> List<Altitude> {
 
   // Going backward, cross each point as near to its best altitude as the next point allows.
   for i in reverse 1..course.size {
+    // The part that's left is still at its best altitudes.
     invariant every k in 0..i - 1 { altitudes[k] == costs[k + 1].best }
 
     // The part that's done has been traced back from the last point, one cheapest leg at a time.

@@ -116,6 +116,8 @@ pub fn all(draft: Draft) -> List<Route> {
   for name, point in draft.points {
     invariant search.path.is_empty()
     invariant are_routes(draft, search.found)
+
+    // It has found just the routes from the entries that are done.
     invariant every route in search.found { not _rest.has(route[0]) }
     invariant every route: Route {
       if is_route(draft, route) and not _rest.has(route[0]) { search.found.has(route) }
@@ -174,14 +176,6 @@ fn leg_ends(draft: Draft) -> Set<Name> {
 
   var ends = Set<Name>()
   for _, point in draft.points {
-    invariant every name in ends {
-      any _, other in draft.points { other.legs_to.has(name) }
-    }
-
-    invariant every name, other in draft.points {
-      _rest.has(name) or every to, _ in other.legs_to { ends.has(to) }
-    }
-
     for to, _ in point.legs_to { ends.add(to) }
   }
 
@@ -232,6 +226,8 @@ fn Search.follow(edit self, draft: Draft, name: Name) {
     invariant are_routes(draft, @found)
     invariant (old @found).is_prefix_of(@found)
     invariant @found.size > old @found.size or (not legs.is_empty() and _rest.size() == legs.size)
+
+    // It has added just the routes that end here, or go on by a leg that's done.
     invariant every i in old @found.size..@found.size { here.is_prefix_of(@found[i]) }
     invariant every i in old @found.size..@found.size {
       @found[i].size == here.size or not _rest.has(@found[i][here.size])

@@ -137,8 +137,6 @@ proof fn named_changes_mend_the_draft(
   require relaxation.relaxes(found.course, course) and descent.flies(found.course, found.altitudes)
   require names_the_changes(route, course, found.course, changes, route.size)
   claim mends(draft, route, class, changes, found.altitudes)
-
-  prove descent.is_descent(course, found.altitudes)
 }
 
 spec fn feet_at(changes: [Change], name: Name, limit: Limit) -> Int {

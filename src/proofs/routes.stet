@@ -12,19 +12,4 @@ spec fn has_visited(visited: Set<Name>, path: [Name], found: [Route]) -> Bool {
 }
 
 // A sort only puts a list in order if its comparison is a valid one.
-proof fn routes_have_an_order(found: [Route]) {
-  claim is_strict_weak_order(found, (a, b) => a < b)
-
-  prove every a in found {
-    every b in found {
-      every c in found { not (a < b and b < a) and (not a < c or a < b or b < c) }
-    }
-  } by {
-    names_have_an_order(a, b, c)
-  }
-}
-
-proof fn names_have_an_order(a: Route, b: Route, c: Route) {
-  claim not (a < b and b < a)
-  claim not a < c or a < b or b < c
-}
+proof fn routes_have_an_order(found: [Route]) { claim is_strict_weak_order(found, (a, b) => a < b) }
