@@ -24,6 +24,9 @@ The spec is silent on these. Each has the answer that the service gives today.
 5. The suggested relaxation makes the route flyable, and no smaller one would.
 6. An impossible route is never approved for that aircraft class.
 7. Only a reviewer approves a route, and what they approved never changes afterward.
+8. Every route through a draft is listed, so that no impossible one goes unseen.
+9. An approval is of the arrival, revision, route and class that were asked for and judged, and
+   withdrawing it removes no other.
 
 ## Other rules
 - Altitudes are whole feet from -2,000 to 100,000. Where nothing on a route limits one side of its

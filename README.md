@@ -58,22 +58,42 @@ A list takes `limit`, up to 100, and has a `next` to pass as `after` if there's 
 | `GET /healthz` | Anyone | Says whether it's up |
 
 ## What's proved
-These hold for every draft, route and class, whenever an answer is given.
+These hold for every draft, route and class, whenever an answer is given. They're about the report,
+the list or the approval that a handler makes, in the names and numbers that the designer entered.
 
+- **Every route is listed,** once and in order, and nothing else is. Every point is on some route. If
+  a draft is refused for its points and legs, it has the flaw that was found, and one is only saved
+  after its routes have been listed. Its JSON reads back as the same draft.
+- **A search hides no route.** Each item has its route's true verdict, and a page has every match from
+  where it starts to where the next one does. Passing that place on as `next` is only tested.
 - **A route that's called flyable has altitudes** in whole feet that meet every restriction and
-  descent limit, as the designer entered them. One that's called impossible has none.
+  descent limit. One that's called impossible has none.
 - **The windows are exact.** No flight leaves them, and every altitude in one is on some flight.
-- **Other branches don't matter.** The limits that a route is judged by are the same in any two
-  drafts that agree on its own points, its legs and the class.
-- **An impossible route has a clash.** Every clash that's found is real: any descent misses those two
-  restrictions by at least its shortfall. Every floor that's too far above a ceiling is found.
-- **The relaxation makes the route flyable,** and none that moves fewer feet does. For this and the
-  clashes, putting the points' names on the answer is only tested.
-- **An approval is only saved with altitudes that fly the route** for that class. That the draft and
-  the route are the ones that the URL names is only tested.
+- **Other branches don't matter.** A route's verdict, altitudes, windows, clashes and relaxation are
+  the same in any two drafts that agree on its own points, its legs and the class. Its number may not be.
+- **An impossible route has a clash.** Each clash quotes a floor and a ceiling on the route, is of the
+  right kind, and has the fewest feet by which any descent misses the two. Every floor and ceiling that
+  can't both be met are shown, with the worst first. That no pair is shown twice is only tested.
+- **The relaxation's changes make the route flyable** at its altitudes. Each loosens a different
+  restriction on the route, they add up to its total, and no changes that move fewer feet would do.
+- **An approval is only saved with altitudes that fly the route** for that class. Its arrival, revision,
+  route number and class are the URL's. Its points are those of that numbered route, in the draft that
+  its transaction read for that arrival and revision. A flyable route isn't refused as impossible.
+- **A report or a search** is worked out from the draft that was read for the URL's arrival and revision.
 
-The database refuses to change or delete a revision, or to change an approval.
+The proofs stop at the SQL and at HTTP. They don't say that a statement reads or writes the right row,
+or that a request is parsed and a reply written correctly. Nor do they rule out a panic or a time limit.
 
-The rest is only tested: listing a draft's routes (against a plain model), refusing flawed drafts,
-the order of clashes, paging, roles, the JSON and the SQL, retries and simultaneous requests.
-test/largest.py sends the built server the largest drafts. Its slowest request takes about 0.4 s.
+## What the database checks
+On every write, it refuses to change or delete a revision, or to change an approval. It refuses a new
+approval unless the account is a reviewer's, the points are a whole route of that revision's stored
+draft, and the altitudes fly them for that class. It doesn't check the route's number.
+
+## What's only tested
+- The SQL: which revision is read, and which approval is saved, listed or withdrawn. The tests use
+  four drafts that number their routes differently, and compare generated steps with a plain map.
+- That every flawed draft is refused, and the place that the refusal names.
+- Which of a flyable route's many lists of altitudes is given.
+- Paging through approvals, roles, the replies' JSON, retries and simultaneous requests.
+- The largest drafts, which test/largest.py sends the built server. Its slowest request takes about
+  0.4 s.
