@@ -57,6 +57,14 @@ test "an admin finds an account and replaces its token, which ends the last one"
   })
 }
 
+test "the first admin's token is a setting, so a request to replace it is refused" {
+  with_server(() => {
+    refused = admin().post("/accounts/1/token", "")
+    expect refused.status() == 409 and refused.text_at("code") == "token_is_a_setting"
+    expect admin().get("/accounts").status() == 200
+  })
+}
+
 // ## Arrivals
 
 fn add_arrival(client: TestClient, draft: Str) -> Reply {
