@@ -65,6 +65,47 @@ test "the first admin's token is a setting, so a request to replace it is refuse
   })
 }
 
+type TokenStep = replace(Int) | change_setting
+
+// Account 1 is the first admin's, and the others have one role each.
+const token_steps: List<TokenStep> = [
+  :replace(1),
+  :replace(2),
+  :replace(3),
+  :replace(4),
+  :change_setting,
+]
+
+test "each account is only ever reached by its newest token" {
+  set_time_limit(120s)
+  steps = [each(token_steps), each(token_steps)]
+  with_server(() => {
+    var newest: List<TestClient> = [admin()]
+    for role in Role.all { newest.push(add_account(role.name, role)) }
+
+    var ended = List<TestClient>()
+    for i, step in steps {
+      match step {
+        :replace(id) => {
+          reply = newest[0].post("/accounts/{id}/token", "")
+          if id == 1 and reply.status() == 409 { continue }
+          ended.push(replace(edit newest[id - 1], with_token("new", reply.text_at("token"))))
+        }
+        :change_setting => {
+          token = "the admin's token from step {i}"
+          kill()
+          Keys.put("ADMIN_TOKEN", token.bytes)
+          start([])
+          ended.push(replace(edit newest[0], with_token("admin", token)))
+        }
+      }
+
+      for client in newest { expect client.get("/arrivals").status() == 200 }
+      for client in ended { expect client.get("/arrivals").status() == 401 }
+    }
+  })
+}
+
 // ## Arrivals
 
 fn add_arrival(client: TestClient, draft: Str) -> Reply {
