@@ -45,7 +45,7 @@ A list takes `limit`, up to 100, and has a `next` to pass as `after` if there's 
 |-|-|-|
 | `POST /accounts` | Admin | Takes a `name` and a `role` (`designer`, `reviewer` or `admin`), and returns a token |
 | `GET /accounts` | Admin | Lists the accounts |
-| `POST /accounts/:id/token` | Admin | Replaces a token |
+| `POST /accounts/:id/token` | Admin | Replaces a token. It's 409 for account 1, whose token you replace by restarting with another ADMIN_TOKEN |
 | `POST /arrivals` | Designer | Takes a `name` and a `draft`, which becomes revision 1 |
 | `POST /arrivals/:id/revisions` | Designer | Takes a `draft`, and the revision that it's `based_on`. It's 409 if that isn't the latest |
 | `GET /arrivals` | Any account | Lists the arrivals, each with its latest revision |

@@ -60,6 +60,15 @@ pub Migrations is db.Schema {
     ),
     db_rules.on_update("approval_is_final", "approval", "false"),
     db.step("check_new_approvals", check_new_approvals),
+    // A stored token would be a second way into this account, which a new ADMIN_TOKEN didn't close.
+    db.step(
+      "first_admin_has_no_stored_token",
+      """
+        update account set token_hash = null where id = 1;
+        alter table account add constraint first_admin_has_no_stored_token
+          check (id <> 1 or token_hash is null)
+        """,
+    ),
   ]
 }
 

@@ -65,6 +65,20 @@ test "the first admin's token is a setting, so a request to replace it is refuse
   })
 }
 
+test "an upgrade ends a token that was stored for the first admin, and no other" {
+  inserts: List<Sql> = [
+    "update account set token_hash = sha256('the first admin stored token')",
+    "insert into account (name, role, token_hash) values ('ada', 'admin', sha256('the stored token of ada'))",
+  ]
+
+  // These are the migrations from before the database refused such a token.
+  test_db.run(main, database.Migrations.steps[..9], inserts: inserts, () => {
+    expect with_token("stored", "the first admin stored token").get("/accounts").status() == 401
+    expect with_token("ada", "the stored token of ada").get("/accounts").status() == 200
+    expect is_refused("update account set token_hash = 'any' where id = 1")
+  })
+}
+
 type TokenStep = replace(Int) | change_setting
 
 // Account 1 is the first admin's, and the others have one role each.
