@@ -4,7 +4,7 @@ import keys { FakeKeys }
 import sql
 import tasks
 import server/db { Schema }
-import server/scenarios { Reply, TestClient, anonymous, as_user, kill, start }
+import server/scenarios { Reply, TestClient, anonymous, as_user, kill, start, wait }
 import server/test_db
 import ./samples { harbor }
 import ./draft
@@ -117,6 +117,26 @@ test "each account is only ever reached by its newest token" {
       for client in newest { expect client.get("/arrivals").status() == 200 }
       for client in ended { expect client.get("/arrivals").status() == 401 }
     }
+  })
+}
+
+// The client's request is signed in at once, but its body arrives after this token was replaced.
+fn write_while_replaced(client: TestClient, id: Int, method: Str, path: Str, body: Str) -> Reply {
+  tasks.all(
+    () => client.with_slow_body(1s).call(method, path, body),
+    () => {
+      wait(200ms)
+      expect admin().post("/accounts/{id}/token", "").status() == 201
+    },
+  ).0
+}
+
+test "an admin who's been shut out can't get back in by a request that they had begun" {
+  with_server(() => {
+    ada = add_account("ada", :admin)
+    body = `{"name": "back door", "role": "admin"}`
+    expect write_while_replaced(ada, 2, "POST", "/accounts", body).status() == 401
+    expect admin().get("/accounts").int_at("items.size") == 2
   })
 }
 
