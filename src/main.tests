@@ -747,6 +747,44 @@ test "of two reviewers who withdraw one approval at once, just one does" {
 
 // ## Access
 
+test "no write saves anything once its token has been replaced" {
+  (role, method, path, body) = each(
+    (Role.admin, "POST", "/accounts", `{"name": "eve", "role": "admin"}`),
+    (Role.admin, "POST", "/accounts/3/token", `{}`),
+    (Role.admin, "POST", "/accounts/4/token", `{}`),
+    (Role.designer, "POST", "/arrivals", `{"name": "Harbor Two", "draft": DRAFT}`),
+    (Role.designer, "POST", "/arrivals/1/revisions", `{"based_on": 1, "draft": DRAFT}`),
+    (Role.reviewer, "PUT", "/arrivals/1/revisions/1/routes/3/classes/jet/approval", `{}`),
+    (Role.reviewer, "DELETE", "/arrivals/1/revisions/1/routes/2/classes/jet/approval", `{}`),
+  )
+
+  with_server(() => {
+    expect with_harbor().put(approval(2, "jet"), "").status() == 204
+    slow = add_account("eve", role).with_slow_body(1s)
+    (reply, rows_before) = tasks.all(
+      () => slow.call(method, path, body.replace("DRAFT", harbor)),
+      () => {
+        wait(200ms)
+        expect admin().post("/accounts/4/token", "").status() == 201
+        test_db.read_rows()
+      },
+    )
+
+    expect reply.status() == 401 and test_db.read_rows() == rows_before
+  })
+}
+
+test "an admin who replaces their own token while being shut out stays out" {
+  with_server(() => {
+    admins = [admin(), add_account("ada", :admin)]
+    replies =
+      simulate(only: [], () => tasks.map_index(2, i => admins[i].post("/accounts/2/token", "")))
+    expect with_token("new", replies[0].text_at("token")).get("/accounts").status() == 200
+    expect replies[1].status() == 401
+      or with_token("ada", replies[1].text_at("token")).get("/accounts").status() == 401
+  })
+}
+
 test "every role reads the facility's arrivals, and a stranger reads nothing" {
   with_server(() => {
     members = [with_harbor(), add_account("don", :designer), admin()]
