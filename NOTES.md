@@ -27,7 +27,8 @@ The spec is silent on these. Each has the answer that the service gives today.
 8. Every route through a draft is listed, so that no impossible one goes unseen.
 9. An approval is of the arrival, revision, route and class that were asked for and judged, and
    withdrawing it removes no other.
-10. An account has one token at a time, and one that's been replaced never works again.
+10. An account has one token at a time, and one that's been replaced never works again. A
+    write that's still being sent at that moment gets 401. One that's already being saved may finish.
 
 ## Other rules
 - Altitudes are whole feet from -2,000 to 100,000. Where nothing on a route limits one side of its

@@ -80,20 +80,23 @@ the list or the approval that a handler makes, in the names and numbers that the
   route number and class are the URL's. Its points are those of that numbered route, in the draft that
   its transaction read for that arrival and revision. A flyable route isn't refused as impossible.
 - **A report or a search** is worked out from the draft that was read for the URL's arrival and revision.
+- **Every write checks its caller's token again** in its own transaction, before it saves anything.
+  That this check refuses a replaced token is only tested.
 
 The proofs stop at the SQL and at HTTP. They don't say that a statement reads or writes the right row,
 or that a request is parsed and a reply written correctly. Nor do they rule out a panic or a time limit.
 
 ## What the database checks
-On every write, it refuses to change or delete a revision, or to change an approval. It refuses a new
-approval unless the account is a reviewer's, the points are a whole route of that revision's stored
-draft, and the altitudes fly them for that class. It doesn't check the route's number.
+On every write, it refuses to change or delete a revision, to change an approval, or to store a token
+for account 1. It refuses a new approval unless the account is a reviewer's, the points are a whole
+route of that revision's stored draft, and the altitudes fly them for that class. It doesn't check the
+route's number.
 
 ## What's only tested
 - The SQL: which revision is read, and which approval is saved, listed or withdrawn. The tests use
   four drafts that number their routes differently, and compare generated steps with a plain map.
 - That every flawed draft is refused, and the place that the refusal names.
 - Which of a flyable route's many lists of altitudes is given.
-- Paging through approvals, roles, the replies' JSON, retries and simultaneous requests.
+- Paging through approvals, roles, tokens, the replies' JSON, retries and simultaneous requests.
 - The largest drafts, which test/largest.py sends the built server. Its slowest request takes about
   0.4 s.

@@ -6,6 +6,7 @@ import json { Json }
 import keys
 import sql { Row }
 import server/auth
+import server/db { Tx }
 import server/http { SignedIn, Staff }
 import server/tables
 import server/verbs
@@ -17,30 +18,52 @@ pub type Role = designer | reviewer | admin
 pub Role is Json
 pub Role is Row
 
-pub type Admin = Staff<Text>
+// The account that a request was signed in as, and by which token. The first admin's has no hash.
+pub type User { id: Int, token_hash: [u8; 32]? }
+
+pub check Admin { staff: Staff<User> }
+
+pub Admin is verbs.Caller<User> {
+  checks = ["admin"]
+  fn admit(take by: Staff<User>, _given: (), edit tx: Tx) -> Admin {
+    _ = account_in_role(http.caller_of_staff(by), :admin, edit tx)
+    Admin { staff: by }
+  }
+}
 
 pub check Designer { pub readonly id: Int }
 
-pub Designer is verbs.Caller<Text> {
+pub Designer is verbs.Caller<User> {
   checks = ["designer"]
-  fn admit(take by: SignedIn<Text>, _given: (), edit _tx: verbs.NoDatabase) -> Designer {
-    Designer { id: account_in_role(by, :designer) }
+  fn admit(take by: SignedIn<User>, _given: (), edit tx: Tx) -> Designer {
+    Designer { id: account_in_role(by, :designer, edit tx) }
   }
 }
 
 pub check Reviewer { pub readonly id: Int }
 
-pub Reviewer is verbs.Caller<Text> {
+pub Reviewer is verbs.Caller<User> {
   checks = ["reviewer"]
-  fn admit(take by: SignedIn<Text>, _given: (), edit _tx: verbs.NoDatabase) -> Reviewer {
-    Reviewer { id: account_in_role(by, :reviewer) }
+  fn admit(take by: SignedIn<User>, _given: (), edit tx: Tx) -> Reviewer {
+    Reviewer { id: account_in_role(by, :reviewer, edit tx) }
   }
 }
 
 // No role includes another, so that nobody reviews their own draft.
-fn account_in_role(caller: SignedIn<Text>, role: Role) -> Int {
+fn account_in_role(caller: SignedIn<User>, role: Role, edit tx: Tx) -> Int {
   if caller.role != Int(role) { fail error.forbidden() }
-  caller.id.to_int() else panic("sign_in names each caller by their account's id")
+  confirm_token(caller, edit tx)
+  caller.id.id
+}
+
+// A request is signed in before its body is read, and its token may have been replaced since. So
+// the transaction that acts on it looks again.
+pub fn confirm_token(caller: SignedIn<User>, edit tx: Tx) {
+  hash = caller.id.token_hash else return
+  own = Accounts.readable(caller.owner())
+  if tx.one<Int>("select id from {own} where token_hash = {hash}") is none {
+    fail error.new(401, code: "token_replaced")
+  }
 }
 
 // The first migration adds this account, whose token is the setting ADMIN_TOKEN.
@@ -49,20 +72,25 @@ pub const first_admin_id = 1
 data TokenOwner is Row { id: Int, role: Role }
 
 // The first admin's token is a setting. Every other is stored, as its hash.
-pub fn sign_in(request: http.SignInRequest, admin_token: keys.Key) -> auth.SignIn<Text> {
+pub fn sign_in(request: http.SignInRequest, admin_token: keys.Key) -> auth.SignIn<User> {
   proof = auth.verify_key("ADMIN_TOKEN", request.bearer(), admin_token) catch e {
     return auth.key_unavailable(e)
   }
 
   if proof is not none {
-    return auth.by_proof_lookup(proof, _ => :found("{first_admin_id}", Int(Role.admin)))
+    first_admin = User { id: first_admin_id, token_hash: none }
+    return auth.by_proof_lookup_with_id(proof, _ => :found(first_admin, Int(Role.admin)), id_of)
   }
 
-  auth.by_hash(request.bearer(), hash => {
-    owner = Accounts.whole().find_by_token<TokenOwner>("token_hash", hash) else return :unknown
-    :found("{owner.id}", Int(owner.role))
-  })
+  auth.by_hash_with_id(request.bearer(), find_user, id_of)
 }
+
+fn find_user(take hash: [u8; 32]) -> auth.LookupResult<User> {
+  owner = Accounts.whole().find_by_token<TokenOwner>("token_hash", hash) else return :unknown
+  :found(User { id: owner.id, token_hash: hash }, Int(owner.role))
+}
+
+fn id_of(user: User) -> Text { "{user.id}" }
 
 // ## Tables
 
@@ -73,8 +101,12 @@ Accounts is tables.OfMember {
   member_column = "id"
 }
 
-pub fn accounts(admin: Admin) -> sql.Writable<Accounts, sql.Everyone> {
-  Accounts.whole().for_staff(admin)
+pub fn accounts(admin: Admin) -> sql.Rows<Accounts> {
+  Accounts.whole().for_staff(admin.staff).read_only()
+}
+
+pub fn accounts_to_edit(admin: Admin) -> sql.Writable<Accounts, sql.Everyone> {
+  Accounts.whole().for_staff(admin.staff)
 }
 
 // The whole facility shares its arrivals, so anyone who's signed in may read these.

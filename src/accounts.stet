@@ -8,9 +8,9 @@ import server/http
 import server/owned
 import server/row
 import server/verbs { Verbs }
-import ./access { Admin, Role }
+import ./access { Admin, Role, User }
 
-pub fn add_routes(edit router: http.Router<Text>) {
+pub fn add_routes(edit router: http.Router<User>) {
   router.read("GET /accounts", list_accounts)
   router.change("POST /accounts", add_account)
 
@@ -31,7 +31,7 @@ data NewAccount is Json { name: Name, role: Role }
 fn add_account(admin: Admin, edit tx: Tx, new: NewAccount) -> http.Response {
   token = auth.new_token()
   id = row.required(tx.execute_one<Int>("""
-    insert into {access.accounts(admin)} (name, role, token_hash)
+    insert into {access.accounts_to_edit(admin)} (name, role, token_hash)
     values ({new.name}, {new.role}, {token.hash}) returning id
     """))
 
@@ -45,6 +45,8 @@ fn replace_token(admin: Admin, edit tx: Tx, id: Int) -> http.Response {
   }
 
   token = auth.new_token()
-  tx.must_change("update {access.accounts(admin)} set token_hash = {token.hash} where id = {id}")
+  tx.must_change(
+    "update {access.accounts_to_edit(admin)} set token_hash = {token.hash} where id = {id}"
+  )
   http.json_with_token(201, "token", token)
 }

@@ -6,13 +6,13 @@ import server/db { Page, Tx }
 import server/http { SignedIn }
 import server/owned
 import server/verbs { Verbs }
-import ./access { Reviewer }
+import ./access { Reviewer, User }
 import ./arrivals
 import ./descent { Altitude }
 import ./draft { Draft, Name, can_fly }
 import ./routes { Route }
 
-pub fn add_routes(edit router: http.Router<Text>) {
+pub fn add_routes(edit router: http.Router<User>) {
   router.read("GET /arrivals/:arrival/revisions/:revision/approvals", list_approvals)
   router.change(
     "PUT /arrivals/:arrival/revisions/:revision/routes/:route/classes/:class/approval",
@@ -34,7 +34,7 @@ data Approval is Json, Row {
 }
 
 fn list_approvals(
-  _: SignedIn<Text>,
+  _: SignedIn<User>,
   arrival: Int,
   revision: Int,
   paging: owned.Wanted<100>,

@@ -7,11 +7,11 @@ import server/http { Created, SignedIn }
 import server/owned
 import server/row
 import server/verbs { Verbs }
-import ./access { Designer }
+import ./access { Designer, User }
 import ./draft { Draft }
 import ./routes { Flaw }
 
-pub fn add_routes(edit router: http.Router<Text>) {
+pub fn add_routes(edit router: http.Router<User>) {
   router.read("GET /arrivals", list_arrivals)
   router.change("POST /arrivals", add_arrival)
   router.change("POST /arrivals/:arrival/revisions", revise)
@@ -20,7 +20,7 @@ pub fn add_routes(edit router: http.Router<Text>) {
 
 data Arrival is Json, Row { id: Int, name: Text, latest_revision: Int }
 
-fn list_arrivals(_: SignedIn<Text>, paging: owned.Wanted<100>) -> Page<Arrival> {
+fn list_arrivals(_: SignedIn<User>, paging: owned.Wanted<100>) -> Page<Arrival> {
   db.page<Arrival>(access.arrivals(), "id", paging.page())
 }
 
@@ -100,7 +100,7 @@ pub data Revision { designer_id: Int, saved_at: Moment, draft: json.AsText<Draft
 pub Revision is Json
 pub Revision is Row
 
-fn show_revision(_: SignedIn<Text>, arrival: Int, revision: Int) -> Revision {
+fn show_revision(_: SignedIn<User>, arrival: Int, revision: Int) -> Revision {
   find_revision(arrival, revision)
 }
 

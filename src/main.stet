@@ -9,7 +9,7 @@ import system
 import server/config
 import server/db { Db }
 import server/http
-import ./access { Role }
+import ./access { Role, User }
 import ./accounts
 import ./approvals
 import ./arrivals
@@ -31,7 +31,13 @@ claim before approvals.save(_, _, subject, _) inside db.change {
   }
 }
 
-fn add_routes(edit router: http.Router<Text>) {
+// No route writes until the same transaction has seen that its caller's token is still good.
+claim before access.accounts_to_edit(_) inside db.change { access.confirm_token returned _ }
+claim before access.arrivals_to_edit(_) inside db.change { access.confirm_token returned _ }
+claim before access.revisions_to_add(_) inside db.change { access.confirm_token returned _ }
+claim before access.approvals_to_edit(_) inside db.change { access.confirm_token returned _ }
+
+fn add_routes(edit router: http.Router<User>) {
   accounts.add_routes(edit router)
   arrivals.add_routes(edit router)
   review.add_routes(edit router)

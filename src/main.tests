@@ -120,22 +120,19 @@ test "each account is only ever reached by its newest token" {
   })
 }
 
-// The client's request is signed in at once, but its body arrives after this token was replaced.
-fn write_while_replaced(client: TestClient, id: Int, method: Str, path: Str, body: Str) -> Reply {
-  tasks.all(
-    () => client.with_slow_body(1s).call(method, path, body),
-    () => {
-      wait(200ms)
-      expect admin().post("/accounts/{id}/token", "").status() == 201
-    },
-  ).0
-}
-
 test "an admin who's been shut out can't get back in by a request that they had begun" {
   with_server(() => {
-    ada = add_account("ada", :admin)
-    body = `{"name": "back door", "role": "admin"}`
-    expect write_while_replaced(ada, 2, "POST", "/accounts", body).status() == 401
+    // The request is signed in at once, but its body arrives after the token was replaced.
+    ada = add_account("ada", :admin).with_slow_body(1s)
+    (reply, _) = tasks.all(
+      () => ada.post("/accounts", `{"name": "back door", "role": "admin"}`),
+      () => {
+        wait(200ms)
+        expect admin().post("/accounts/2/token", "").status() == 201
+      },
+    )
+
+    expect reply.status() == 401
     expect admin().get("/accounts").int_at("items.size") == 2
   })
 }

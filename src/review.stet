@@ -6,13 +6,14 @@ import json { Json }
 import server/db { Page }
 import server/http { SignedIn }
 import server/verbs { Verbs }
+import ./access { User }
 import ./arrivals
 import ./descent { Altitude }
 import ./draft { Draft, Name, can_fly }
 import ./report { Report }
 import ./routes { Route }
 
-pub fn add_routes(edit router: http.Router<Text>) {
+pub fn add_routes(edit router: http.Router<User>) {
   // A search may judge every route for every class, which takes 0.4 s on the largest draft.
   router.with(http.Options { cpu: 5s }, group => {
     group.read("GET /arrivals/:arrival/revisions/:revision/routes", list_routes)
@@ -79,7 +80,7 @@ spec fn Search.has_matches_up_to(
 }
 
 fn list_routes(
-  _: SignedIn<Text>,
+  _: SignedIn<User>,
   request: http.Request,
   arrival: Int,
   revision: Int,
@@ -199,7 +200,7 @@ pub proof fn other_branches_change_no_summary(
 data Detail is Json { route: Int, points: Route, class: Name, report: Flat<Report> }
 
 fn show_route(
-  _: SignedIn<Text>,
+  _: SignedIn<User>,
   request: http.Request,
   arrival: Int,
   revision: Int,
