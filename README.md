@@ -65,7 +65,8 @@ the list or the approval that a handler makes, in the names and numbers that the
   a draft is refused for its points and legs, it has the flaw that was found, and one is only saved
   after its routes have been listed. Its JSON reads back as the same draft.
 - **A search hides no route.** Each item has its route's true verdict, and a page has every match from
-  where it starts to where the next one does. Passing that place on as `next` is only tested.
+  where it starts to the place that its `next` names, or to the end if it has none. That the items are
+  in order, and that none is shown twice, is only tested.
 - **A route that's called flyable has altitudes** in whole feet that meet every restriction and
   descent limit. One that's called impossible has none.
 - **The windows are exact.** No flight leaves them, and every altitude in one is on some flight.

@@ -117,6 +117,23 @@ fn page_of_routes(draft: Draft, search: Search) -> Page<Summary> {
     }
   }
 
+  // Nor does a longer one. Each page has every match up to the place that its `next` names.
+  claim if succeeds {
+    any end: Int {
+      search.has_matches_up_to(
+        draft,
+        routes.of_saved(draft),
+        wanted_classes(draft, search.class),
+        result.items,
+        end,
+      )
+        and match result.next {
+          some(next) => next == "{end}" and end > search.after
+          none => end == routes.of_saved(draft).size * wanted_classes(draft, search.class).size
+        }
+    }
+  }
+
   // An empty list would pass for good news, so a misspelled class is refused.
   if search.class is some(class) and not draft.classes.has(class) {
     fail error.with_field(error.bad_request("isn't one of the draft's classes"), "class")
