@@ -14,6 +14,14 @@ The spec is silent on these. Each has the answer that the service gives today.
 - **Does an approval outlast an edit?** It stays with the revision that was reviewed. An edit makes a
   new revision, which starts with no approvals, even for the routes that didn't change.
 - **Is there more than one facility?** No. Everyone with an account can read every arrival.
+- **Is an admin trusted not to act as someone else?** Yes. An admin is shown each token that they
+  issue, so they could replace a reviewer's and approve in that name. The alternative is for people
+  to set their own credentials.
+- **Should a withdrawn approval leave a record?** No. Its row is deleted. The alternative is to keep
+  it, with who withdrew it and when.
+- **Will anything but this service write to the database?** It's assumed not. Plain SQL can save a
+  flyable route's points under an impossible route's number, and the list of approvals then shows that
+  number. To refuse that, the database would have to store or work out each revision's routes.
 
 ## Rules that must always hold
 1. A route that's called flyable comes with altitudes in whole feet that meet all of its restrictions
@@ -43,7 +51,8 @@ The spec is silent on these. Each has the answer that the service gives today.
 - A revision's routes are numbered from 1, in order of their points' names. So the same route may
   have another number in another revision.
 - The altitudes that come with a flyable route stay as high as they can, but no higher than the
-  highest altitude that the route names, or than sea level if it names none above that.
+  highest altitude that the route names, or than sea level if it names none above that. A
+  `highest_ft` of 100,000 restricts nothing, so it doesn't count as named.
 - Clashes are listed with the largest shortfall first.
 - If several relaxations are equally small, one is shown. It's for one route and one class, and is
   only a suggestion. Making it can't make another route impossible, since it only loosens.

@@ -55,7 +55,7 @@ A list takes `limit`, up to 100, and has a `next` to pass as `after` if there's 
 | `PUT REV/routes/:route/classes/:class/approval` | Reviewer | Approves it. It's 409 if the route is impossible |
 | `DELETE REV/routes/:route/classes/:class/approval` | Reviewer | Withdraws the approval |
 | `GET REV/approvals` | Any account | Lists the approved routes, with their altitudes |
-| `GET /healthz` | Anyone | Says whether it's up |
+| `GET /healthz` | Anyone | Says whether the server is up. It doesn't check the database |
 
 ## What's proved
 These hold for every draft, route and class, whenever an answer is given. They're about the report,
