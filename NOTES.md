@@ -1,27 +1,7 @@
 # Notes
 
 ## Open questions
-The spec is silent on these. Each has the answer that the service gives today.
-
-- **Is every way through an arrival a route?** Yes. Designers enter points and the legs between
-  them, and each way from a point that no leg reaches to a point that no leg leaves is a route. So no
-  combination of branches is overlooked. One that's never meant to be flown is just left unapproved.
-- **What is a descent limit?** The most feet that a class can lose in a nautical mile. A leg may give
-  a class a different limit. Speed and wind aren't modeled, and there's no least rate of descent.
-- **May an aircraft climb on an arrival?** No. It may fly level or descend.
-- **Which relaxation is the smallest?** The one that moves the route's altitude restrictions by the
-  fewest feet in total. Distances and descent limits are never relaxed.
-- **Does an approval outlast an edit?** It stays with the revision that was reviewed. An edit makes a
-  new revision, which starts with no approvals, even for the routes that didn't change.
-- **Is there more than one facility?** No. Everyone with an account can read every arrival.
-- **Is an admin trusted not to act as someone else?** Yes. An admin is shown each token that they
-  issue, so they could replace a reviewer's and approve in that name. The alternative is for people
-  to set their own credentials.
-- **Should a withdrawn approval leave a record?** No. Its row is deleted. The alternative is to keep
-  it, with who withdrew it and when.
-- **Will anything but this service write to the database?** It's assumed not. Plain SQL can save a
-  flyable route's points under an impossible route's number, and the list of approvals then shows that
-  number. To refuse that, the database would have to store or work out each revision's routes.
+None. The owner has settled the earlier ones, and their answers are among the other rules below.
 
 ## Rules that must always hold
 1. A route that's called flyable comes with altitudes in whole feet that meet all of its restrictions
@@ -29,7 +9,8 @@ The spec is silent on these. Each has the answer that the service gives today.
 2. A point's window has every altitude at which the route can be flown there, and no others.
 3. A restriction on one branch never narrows a route that doesn't use it.
 4. An impossible route shows the restrictions that clash, and each pair that it shows really does.
-5. The suggested relaxation makes the route flyable, and no smaller one would.
+5. The suggested relaxation makes the route flyable, and no smaller one within the hard limits would.
+   A report says `blocked` only when there's none.
 6. An impossible route is never approved for that aircraft class.
 7. Only a reviewer approves a route, and what they approved never changes afterward.
 8. Every route through a draft is listed, so that no impossible one goes unseen.
@@ -37,8 +18,17 @@ The spec is silent on these. Each has the answer that the service gives today.
    withdrawing it removes no other.
 10. An account has one token at a time, and one that's been replaced never works again. A
     write that's still being sent at that moment gets 401. One that's already being saved may finish.
+11. Once a repair's draft is saved, every route is flyable for every chosen class.
+12. No smaller repair in those steps would do, and `blocked` is said only when none exists.
+13. No relaxation or repair moves a restriction past its hard limit.
+14. A hard limit changes no verdict, window, clash or approval, nor a flyable route's altitudes.
 
 ## Other rules
+- Designers enter points and the legs between them, and each way from a point that no leg reaches to
+  a point that no leg leaves is a route. One that's never meant to be flown is just left unapproved.
+- A descent limit is the most feet that a class can lose in a nautical mile, and a leg may give a
+  class a different one. An aircraft may fly level or descend, but not climb. Speed and wind aren't
+  modeled.
 - Altitudes are whole feet from -2,000 to 100,000. Where nothing on a route limits one side of its
   windows, they reach that end of the range.
 - A distance is 0.01 to 10,000 nautical miles, with at most two decimal places. A descent limit is 0
@@ -47,15 +37,34 @@ The spec is silent on these. Each has the answer that the service gives today.
   Nothing limits the number of arrivals or revisions, since an admin chooses who may save them.
 - A point or a class is named by 1 to 32 ASCII letters, digits, hyphens or underscores. Case matters.
 - A draft is refused if it has a loop, a point on no leg, a name that it doesn't define, an unknown
-  field, or a point whose lowest altitude is above its highest. Impossible routes don't stop a save.
+  field, or a point whose lowest altitude is above its highest. So is one with a hard limit that lacks
+  its restriction, is tighter than it or is out of range. Impossible routes don't stop a save.
 - A revision's routes are numbered from 1, in order of their points' names. So the same route may
   have another number in another revision.
 - The altitudes that come with a flyable route stay as high as they can, but no higher than the
   highest altitude that the route names, or than sea level if it names none above that. A
   `highest_ft` of 100,000 restricts nothing, so it doesn't count as named.
 - Clashes are listed with the largest shortfall first.
+- The smallest relaxation or repair moves altitude restrictions by the fewest feet in total. Distances
+  and descent limits are never relaxed.
 - If several relaxations are equally small, one is shown. It's for one route and one class, and is
   only a suggestion. Making it can't make another route impossible, since it only loosens.
+- A repair counts each restriction once, however many routes use it. Of equally small ones, it's the
+  one that lowers floors by the fewest feet. Its changes are in order of their points' names, with a
+  floor before a ceiling.
+- A repair's steps are counted from where a restriction is, so 4,545 moves to 4,645 and not to 4,600.
+  A restriction with no hard limit stops at the last whole step within the range of altitudes.
+- A blocked repair shows each floor and ceiling once, with their largest shortfall. If several routes
+  or classes have that, it names the first route, and then the first class by name. Equal shortfalls
+  go by the floor's point name, and then the ceiling's.
+- A repair's query gets 400 for an empty or unknown class, a bad step, or a name that's unknown or
+  given twice. A class that's repeated in the list counts once.
+- There's one facility, and everyone with an account can read every arrival.
 - An account has one role, and no role includes another, so an admin can't draft or approve.
+- An admin is shown each token that they issue, and is trusted not to act as someone else.
+- An approval stays with the revision that was reviewed. A new revision starts with none, even for the
+  routes that didn't change.
 - Any revision can be approved, even after a later one is saved. If a route is approved twice, the
-  first approval stands. Any reviewer may withdraw it, which deletes it.
+  first approval stands. Any reviewer may withdraw it, which deletes it and leaves no record.
+- Nothing but this service writes to the database. Plain SQL could save a flyable route's points under
+  an impossible route's number, and the list of approvals would then show that number.
