@@ -27,10 +27,18 @@ pub data Leg {
 pub data Point {
   lowest_ft: Altitude? = none,
   highest_ft: Altitude? = none,
+  hard_lowest_ft: Altitude? = none,   // The lowest that `lowest_ft` may ever be moved to.
+  hard_highest_ft: Altitude? = none,  // The highest that `highest_ft` may ever be moved to.
   legs_to: Map<Name, Leg> = Map(),
 }
   where (lowest_ft else min_altitude) <= (highest_ft else max_altitude),
-    "has a lowest_ft that's above its highest_ft"
+    "has a lowest_ft that's above its highest_ft",
+    hard_lowest_ft is none or lowest_ft is not none, "has a hard_lowest_ft but no lowest_ft",
+    hard_highest_ft is none or highest_ft is not none, "has a hard_highest_ft but no highest_ft",
+    (hard_lowest_ft else min_altitude) <= (lowest_ft else min_altitude),
+    "has a hard_lowest_ft that's above its lowest_ft",
+    (hard_highest_ft else max_altitude) >= (highest_ft else max_altitude),
+    "has a hard_highest_ft that's below its highest_ft"
 
 pub type Classes = Map<Name, Class> where 1 <= it.size <= max_classes, "must have 1 to 20 classes"
 pub type Points = Map<Name, Point> where 2 <= it.size <= max_points, "must have 2 to 200 points"

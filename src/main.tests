@@ -6,7 +6,7 @@ import tasks
 import server/db { Schema }
 import server/scenarios { Reply, TestClient, anonymous, as_user, kill, start, wait }
 import server/test_db
-import ./samples { harbor }
+import ./samples { harbor, harbor_within, with_field }
 import ./draft
 
 with scenarios
@@ -186,6 +186,37 @@ test "a flawed draft is refused with the place to look, and nothing is saved" {
     ] {
       refused = add_arrival(dee, harbor.replace(good, bad))
       expect refused.status() == 400 and refused.text_at("field") == field
+    }
+
+    expect dee.get("/arrivals").int_at("items.size") == 0
+  })
+}
+
+test "hard limits are saved and shown with the draft, and a point without them shows none" {
+  with_server(() => {
+    dee = add_account("dee", :designer)
+    expect add_arrival(dee, harbor_within(15_000, 4_250)).status() == 201
+    shown = dee.get(first)
+    expect shown.int_at("draft.points.NORTH.hard_lowest_ft") == 15_000
+    expect shown.int_at("draft.points.RW09.hard_highest_ft") == 4_250
+    expect shown.json_at("draft.points.RW27") == `{"lowest_ft":3000,"highest_ft":4000,"legs_to":{}}`
+  })
+}
+
+test "a hard limit that lacks its restriction, is tighter or is out of range is refused" {
+  with_server(() => {
+    dee = add_account("dee", :designer)
+    for (point, limit, feet, field) in [
+      ("MERGE", "hard_lowest_ft", 0, "MERGE"),
+      ("MERGE", "hard_lowest_ft", -2_000, "MERGE"),
+      ("NORTH", "hard_highest_ft", 100_000, "NORTH"),
+      ("NORTH", "hard_lowest_ft", 15_001, "NORTH"),
+      ("RW09", "hard_highest_ft", 3_999, "RW09"),
+      ("RW09", "hard_highest_ft", 100_001, "RW09.hard_highest_ft"),
+      ("RW09", "hard_lowest_ft", -2_001, "RW09.hard_lowest_ft"),
+    ] {
+      refused = add_arrival(dee, with_field(harbor, point, limit, feet))
+      expect refused.status() == 400 and refused.text_at("field") == "draft.points.{field}"
     }
 
     expect dee.get("/arrivals").int_at("items.size") == 0
@@ -456,6 +487,45 @@ test "an approval that races an edit and another approval is saved once, on its 
     expect listed(don.get("{first}/approvals")) == "2 jet"
     expect listed(don.get("/arrivals/1/revisions/2/approvals")) == ""
     expect reviewers[0].put(approval(2, "jet", revision: 2), "").status() == 409
+  })
+}
+
+// These are the rows that the last release saved for Harbor, with route 1 approved for a turboprop.
+const rows_from_before_hard_limits: List<Sql> = [
+  "insert into account (name, role) values ('dee', 'designer'), ('ray', 'reviewer')",
+  "insert into arrival (name, latest_revision) values ('Harbor One', 1)",
+  """
+    insert into revision (arrival_id, number, designer_id, draft) values (1, 1, 2, '\{
+      "classes":\{"jet":\{"max_descent_ft_per_nm":300},"turboprop":\{"max_descent_ft_per_nm":400}},
+      "points":\{
+        "NORTH":\{"lowest_ft":15000,"legs_to":\{
+          "MERGE":\{"distance_nm":20.00,"max_descent_ft_per_nm":\{}}}},
+        "WEST":\{"lowest_ft":9000,"highest_ft":12000,"legs_to":\{
+          "MERGE":\{"distance_nm":12.50,"max_descent_ft_per_nm":\{}}}},
+        "MERGE":\{"legs_to":\{
+          "RW09":\{"distance_nm":15.00,"max_descent_ft_per_nm":\{}},
+          "RW27":\{"distance_nm":25.00,"max_descent_ft_per_nm":\{"turboprop":350}}}},
+        "RW09":\{"lowest_ft":3000,"highest_ft":4000,"legs_to":\{}},
+        "RW27":\{"lowest_ft":3000,"highest_ft":4000,"legs_to":\{}}}}')
+    """,
+  """
+    insert into approval (arrival_id, revision, route, class, points, altitudes_ft, reviewer_id)
+    values (1, 1, 1, 'turboprop', array['NORTH', 'MERGE', 'RW09'], array[15000, 10000, 4000], 3)
+    """,
+]
+
+test "a revision from before hard limits keeps its approval and its reports" {
+  test_db.run(main, database.Migrations.steps, inserts: rows_from_before_hard_limits, () => {
+    roz = add_account("roz", :reviewer)
+    expect listed(roz.get("{first}/approvals")) == "1 turboprop"
+    expect roz.get("{first}/routes/1/classes/jet").body
+      == `{"verdict":"impossible","route":1,"points":["NORTH","MERGE","RW09"],"class":"jet",`
+        + `"clashes":[{"kind":"too_steep","lowest":{"point":"NORTH","ft":15000},`
+        + `"highest":{"point":"RW09","ft":4000},"shortfall_ft":500}],"relaxation":{"total_ft":500,`
+        + `"changes":[{"point":"RW09","limit":"highest_ft","from":4000,"to":4500}],`
+        + `"altitudes_ft":[15000,9000,4500]}}`
+    expect roz.put(approval(2, "jet"), "").status() == 204
+    expect listed(roz.get("{first}/approvals")) == "1 turboprop, 2 jet"
   })
 }
 

@@ -17,3 +17,18 @@ pub const harbor: Str = """
     }
   }
   """
+
+// Harbor with a hard limit on NORTH's floor and on RW09's ceiling, which are the two that clash.
+pub fn harbor_within(north: Int?, rw09: Int?) -> Text {
+  var text = copy harbor
+  if north is some(feet) { text = with_field(text, "NORTH", "hard_lowest_ft", feet) }
+  if rw09 is some(feet) { text = with_field(text, "RW09", "hard_highest_ft", feet) }
+  text
+}
+
+// Adds a field to one of Harbor's points. Only a point's own name begins a line.
+pub fn with_field(draft: Str, point: Str, field: Str, feet: Int) -> Text {
+  start = "  \"{point}\": \{"
+  expect draft.count(start) == 1
+  draft.replace(start, "{start}\"{field}\": {feet}, ")
+}
