@@ -40,6 +40,15 @@ pub data Point {
     (hard_highest_ft else max_altitude) >= (highest_ft else max_altitude),
     "has a hard_highest_ft that's below its highest_ft"
 
+// How many feet the floor may be lowered, and the ceiling raised. A missing one can't move.
+pub fn Point.room_below(self) -> Int {
+  (@lowest_ft else min_altitude) - (@hard_lowest_ft else min_altitude)
+}
+
+pub fn Point.room_above(self) -> Int {
+  (@hard_highest_ft else max_altitude) - (@highest_ft else max_altitude)
+}
+
 pub type Classes = Map<Name, Class> where 1 <= it.size <= max_classes, "must have 1 to 20 classes"
 pub type Points = Map<Name, Point> where 2 <= it.size <= max_points, "must have 2 to 200 points"
 
@@ -122,6 +131,19 @@ pub fn Draft.course(self, route: [Name], class: Name) -> List<Crossing> {
   })
 }
 
+// The same course, with each restriction moved to its hard limit.
+pub fn Draft.loosest_course(self, route: [Name], class: Name) -> List<Crossing> {
+  course = @course(route, class)
+  List.filled_by(route.size, i => {
+    point = @point(route[i])
+    Crossing {
+      floor: point.hard_lowest_ft else min_altitude,
+      ceiling: point.hard_highest_ft else max_altitude,
+      max_drop: course[i].max_drop,
+    }
+  })
+}
+
 pub fn Draft.point(self, name: Name) -> read Point {
   @points.get(name) else panic("a route only has the draft's points")
 }
@@ -137,7 +159,7 @@ fn Draft.max_drop(self, from: Name, to: Name, class: Name) -> Drop {
 // ## Other branches
 
 // The two drafts say the same of the route's own points and legs, for this class. Their other
-// points, legs and classes may differ in any way.
+// points, legs and classes may differ in any way, and so may their hard limits.
 pub spec fn agree_on(a: Draft, b: Draft, route: [Name], class: Name) -> Bool {
   a.classes.get(class) == b.classes.get(class)
     and (every name in route {
@@ -151,6 +173,13 @@ pub spec fn agree_on(a: Draft, b: Draft, route: [Name], class: Name) -> Bool {
         class,
       )
     }
+}
+
+pub spec fn agree_on_hard_limits(a: Draft, b: Draft, route: [Name]) -> Bool {
+  every name in route {
+    a.points.get(name)?.hard_lowest_ft == b.points.get(name)?.hard_lowest_ft
+      and a.points.get(name)?.hard_highest_ft == b.points.get(name)?.hard_highest_ft
+  }
 }
 
 spec fn are_alike(a: Leg?, b: Leg?, class: Name) -> Bool {

@@ -369,6 +369,33 @@ test "a reviewer sees a route's windows, or its clash and the change that mends 
   })
 }
 
+test "a report has its blocked clashes in place of a relaxation that the hard limits rule out" {
+  with_server(() => {
+    (dee, ray) = (add_account("dee", :designer), add_account("ray", :reviewer))
+    expect add_arrival(dee, harbor_within(14_750, 4_000)).status() == 201
+    shown = ray.get("{first}/routes/1/classes/jet")
+    expect shown.text_at("verdict") == "impossible" and not shown.contains("relaxation")
+    expect shown.int_at("clashes.size") == 1
+      and shown.json_at("blocked") == shown.json_at("clashes")
+  })
+}
+
+test "hard limits change no verdict, window, clash or approval" {
+  with_server(() => {
+    (ray, don) = (with_harbor(), add_account("don", :designer))
+    expect revise(don, 1, harbor_within(each(none, 15_000), 4_000)).status() == 201
+    second: Str = "/arrivals/1/revisions/2"
+    for path in ["routes", "routes/1/classes/turboprop", "routes/2/classes/jet"] {
+      expect ray.get("{second}/{path}").body == ray.get("{first}/{path}").body
+    }
+
+    expect ray.get("{second}/routes/1/classes/jet").json_at("clashes")
+      == ray.get("{first}/routes/1/classes/jet").json_at("clashes")
+    expect ray.put(approval(1, "jet", revision: 2), "").status() == 409
+    expect ray.put(approval(1, "turboprop", revision: 2), "").status() == 204
+  })
+}
+
 test "restrictions on the other branches change nothing that's shown of a route" {
   with_server(() => {
     (ray, don) = (with_harbor(), add_account("don", :designer))

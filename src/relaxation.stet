@@ -2,9 +2,10 @@
 //
 // One restriction can be in many clashes, so mending the clashes one by one may move more feet than
 // it needs to. This looks for the descent that misses the restrictions by the fewest feet in total,
-// and then moves each restriction that it misses just far enough.
+// and then moves each restriction that it misses just far enough. It only looks among the descents
+// that keep within the hard limits.
 
-import ./descent { Altitude, Crossing, Drop, flies, is_descent }
+import ./descent { Altitude, Crossing, Drop, Plan, flies, is_descent }
 
 part proofs/relaxation
 
@@ -37,21 +38,37 @@ pub spec fn missed(course: [Crossing], altitudes: [Altitude], count: Int) -> Int
   range_list(0, count).sum(i => miss(course[i], altitudes[i]))
 }
 
-// A flyable course is returned as it is.
-pub fn smallest(course: [Crossing]) -> Relaxation {
-  claim relaxes(result.course, course) and flies(result.course, result.altitudes)
-  claim result.total_feet == feet_moved(result.course, course)
-  claim every other: Relaxation {
-    if relaxes(other.course, course) and flies(other.course, other.altitudes) {
-      result.total_feet <= feet_moved(other.course, course)
+// Its altitudes fly its course, which is no tighter than `course` and no looser than `loosest`.
+pub spec fn Relaxation.mends(self, course: [Crossing], loosest: [Crossing]) -> Bool {
+  relaxes(@course, course) and relaxes(loosest, @course) and flies(@course, @altitudes)
+}
+
+// `loosest` has each restriction at its hard limit. Returns none if even that can't be flown. A
+// flyable course is returned as it is.
+pub fn smallest(course: [Crossing], loosest: [Crossing]) -> Relaxation? {
+  proved require relaxes(loosest, course)
+  claim if result is none {
+    every other: List<Altitude> { not flies(loosest, other) }
+  }
+
+  claim if result is some(found) {
+    found.mends(course, loosest) and found.total_feet == feet_moved(found.course, course)
+  }
+
+  claim if result is some(found) {
+    every other: Relaxation {
+      if other.mends(course, loosest) { found.total_feet <= feet_moved(other.course, course) }
     }
   }
 
-  claim every other: List<Altitude> {
-    if is_descent(course, other) { result.total_feet <= missed(course, other, course.size) }
+  claim if result is some(found) {
+    every other: List<Altitude> {
+      if flies(loosest, other) { found.total_feet <= missed(course, other, course.size) }
+    }
   }
 
-  altitudes = closest_descent(course)
+  windows = try descent.plan(loosest)
+  altitudes = closest_descent(course, windows)
   relaxed = List.filled_by(course.size, i => Crossing {
     floor: min(course[i].floor, altitudes[i]),
     ceiling: max(course[i].ceiling, altitudes[i]),
@@ -67,9 +84,7 @@ pub fn smallest(course: [Crossing]) -> Relaxation {
 
   proof moves_at_least_the_miss(course, relaxed, altitudes)
   prove every other: Relaxation {
-    if relaxes(other.course, course) and flies(other.course, other.altitudes) {
-      total_feet <= feet_moved(other.course, course)
-    }
+    if other.mends(course, loosest) { total_feet <= feet_moved(other.course, course) }
   } by {
     moves_at_least_the_miss(course, other.course, other.altitudes)
   }
@@ -77,11 +92,13 @@ pub fn smallest(course: [Crossing]) -> Relaxation {
   Relaxation { course: relaxed, altitudes, total_feet }
 }
 
-// The descent that misses the restrictions by the fewest feet in total.
-fn closest_descent(course: [Crossing]) -> List<Altitude> {
-  claim is_descent(course, result)
+// Of the descents through these windows, the one that misses the restrictions by the fewest feet.
+fn closest_descent(course: [Crossing], windows: Plan) -> List<Altitude> {
+  proved require descends_through(course, windows, windows.lowest)
+    and descends_through(course, windows, windows.highest)
+  claim descends_through(course, windows, result)
   claim every other: List<Altitude> {
-    if is_descent(course, other) {
+    if descends_through(course, windows, other) {
       missed(course, result, course.size) <= missed(course, other, course.size)
     }
   }
@@ -100,6 +117,7 @@ fn closest_descent(course: [Crossing]) -> List<Altitude> {
     cost.fly_leg(crossing.max_drop)
     cost.add_floor(crossing.floor)
     cost.add_ceiling(crossing.ceiling)
+    cost.confine(windows.lowest[at], windows.highest[at])
     altitudes.push(cost.best)
     prove follows(before, crossing, cost)
     spec costs = costs + [cost]
@@ -185,4 +203,18 @@ fn Cost.add_ceiling(edit self, ceiling: Altitude) {
     @best = min(@best, ceiling)
     @ceilings.push(ceiling)
   }
+}
+
+// Moves `best` into a window, and leaves the cost of every altitude in that window as it was. Any
+// floor above it or ceiling below it is missed by that much whatever the altitude.
+fn Cost.confine(edit self, lowest: Altitude, highest: Altitude) {
+  proved require lowest <= highest
+  claim lowest <= @best <= highest
+  claim every altitude in lowest..=highest { @at(altitude) == (old self).at(altitude) }
+
+  @least += @floors.sum(floor => max(floor - highest, 0))
+  @least += @ceilings.sum(ceiling => max(lowest - ceiling, 0))
+  @floors = @floors.map(floor => min(floor, highest))
+  @ceilings = @ceilings.map(ceiling => max(ceiling, lowest))
+  @best = @best.clamp(lowest, highest)
 }

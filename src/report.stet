@@ -15,7 +15,8 @@ pub Report is Json { tag = :member("verdict") }
 pub data Flyable { altitudes_ft: List<Altitude>, windows: List<Window> }
 pub data Window { point: Name, lowest_ft: Altitude, highest_ft: Altitude }
 
-pub data Impossible { clashes: List<Clash>, relaxation: Relaxation }
+// If no relaxation keeps within the hard limits, it has the clashes that they block instead.
+pub data Impossible { clashes: List<Clash>, relaxation: Relaxation?, blocked: List<Clash>? }
 
 pub type ClashKind = too_steep | needs_climb
 pub data Restriction { point: Name, ft: Altitude }
@@ -115,6 +116,19 @@ spec fn are_changes_to(draft: Draft, route: [Name], changes: [Change]) -> Bool {
 
 spec fn Change.moves(self, name: Name, limit: Limit) -> Bool { @point == name and @limit == limit }
 
+// The furthest that a restriction may be moved.
+spec fn hard_limit(draft: Draft, name: Name, limit: Limit) -> Int {
+  if limit is :lowest_ft {
+    draft.points.get(name)?.hard_lowest_ft else descent.min_altitude
+  } else {
+    draft.points.get(name)?.hard_highest_ft else descent.max_altitude
+  }
+}
+
+spec fn Change.is_allowed(self, draft: Draft) -> Bool {
+  overshoot(@limit, hard_limit(draft, @point, @limit), @to) == 0
+}
+
 // The altitude meets the restriction where a change puts it, or where it is if none does.
 spec fn meets_after(
   draft: Draft,
@@ -132,7 +146,7 @@ spec fn meets_after(
   }
 }
 
-// With these changes made to the draft, the route can be flown at these altitudes.
+// The hard limits allow these changes, and with them the route can be flown at these altitudes.
 spec fn mends(
   draft: Draft,
   route: [Name],
@@ -141,6 +155,7 @@ spec fn mends(
   altitudes: [Altitude],
 ) -> Bool {
   are_changes_to(draft, route, changes)
+    and (every change in changes { change.is_allowed(draft) })
     and can_descend(draft, route, class, altitudes)
     and every i, name in route {
       meets_after(draft, changes, name, :lowest_ft, altitudes[i])
@@ -182,11 +197,13 @@ pub fn of(draft: Draft, route: [Name], class: Name) -> Report {
     }
   }
 
-  claim if result is :impossible(found) { found.relaxation.is_smallest(draft, route, class) }
+  claim if result is :impossible(found) and found.relaxation is some(suggested) {
+    suggested.is_smallest(draft, route, class)
+  }
 
   // Taking the suggestion tightens nothing, so it can't cost another route or class its verdict.
-  claim if result is :impossible(found) {
-    every change in found.relaxation.changes { change.loosens() }
+  claim if result is :impossible(found) and found.relaxation is some(suggested) {
+    every change in suggested.changes { change.loosens() }
   }
 
   // No flight leaves the windows, and both of their edges are flights.
@@ -223,20 +240,14 @@ pub fn of(draft: Draft, route: [Name], class: Name) -> Report {
     named = name_clashes(route, course)
     proof named_clashes_are_the_drafts(draft, route, class, course, named)
 
-    smallest = relaxation.smallest(course)
-    suggested = name_relaxation(route, course, smallest)
-    proof named_changes_mend_the_draft(draft, route, class, course, smallest, suggested.changes)
-    prove every other: Relaxation {
-      if mends(draft, route, class, other.changes, other.altitudes_ft) {
-        suggested.total_ft <= other.changes.sum(change => change.feet())
-      }
-    } by {
-      changes_cover_the_miss(
-        draft, route, class, course, other.changes, other.altitudes_ft, route.size,
-      )
+    suggested = relax(draft, route, class)
+    blocked = if suggested is none {
+      some(named.filter(clash => clash.is_blocked(draft)))
+    } else {
+      none
     }
 
-    return :impossible(Impossible { clashes: named, relaxation: suggested })
+    return :impossible(Impossible { clashes: named, relaxation: suggested, blocked })
   }
 
   prove every i in 0..route.size {
@@ -257,9 +268,39 @@ pub fn of(draft: Draft, route: [Name], class: Name) -> Report {
 // Nothing off a route changes its verdict, altitudes, windows, clashes or relaxation.
 pub proof fn other_branches_change_no_report(a: Draft, b: Draft, route: [Name], class: Name) {
   require draft.agree_on(a, b, route, class) and has_no_repeats(route)
+  require draft.agree_on_hard_limits(a, b, route)
   claim if of(a, route, class) returns in_a and of(b, route, class) returns in_b { in_a == in_b }
 
   draft.other_branches_are_ignored(a, b, route, class)
+}
+
+// Returns none if no relaxation keeps within the hard limits.
+fn relax(draft: Draft, route: [Name], class: Name) -> Relaxation? {
+  proved require has_no_repeats(route)
+  claim if result is some(suggested) { suggested.is_smallest(draft, route, class) }
+  claim if result is some(suggested) {
+    every change in suggested.changes { change.loosens() }
+  }
+
+  course = draft.course(route, class)
+  smallest = try relaxation.smallest(course, draft.loosest_course(route, class))
+  suggested = name_relaxation(route, course, smallest)
+  proof named_changes_mend_the_draft(draft, route, class, course, smallest, suggested.changes)
+  prove every other: Relaxation {
+    if mends(draft, route, class, other.changes, other.altitudes_ft) {
+      suggested.total_ft <= other.changes.sum(change => change.feet())
+    }
+  } by {
+    changes_cover_the_miss(
+      draft, route, class, course, other.changes, other.altitudes_ft, route.size,
+    )
+  }
+
+  suggested
+}
+
+fn Clash.is_blocked(self, draft: Draft) -> Bool {
+  draft.point(@lowest.point).room_below() + draft.point(@highest.point).room_above() < @shortfall_ft
 }
 
 fn name_clashes(route: [Name], course: [Crossing]) -> List<Clash> {

@@ -30,8 +30,44 @@ test "an impossible route names the restrictions that clash" {
     },
   ]
 
-  expect found.relaxation.total_ft == 500
+  expect found.relaxation?.total_ft == 500 and found.blocked is none
   expect of(harbor(), ["NORTH", "MERGE", "RW09"], "turboprop") is :flyable(_)
+}
+
+fn north_to_rw09_within(north: Int?, rw09: Int?) -> Impossible {
+  limited = json.decode<Draft>(samples.harbor_within(north, rw09))
+  :impossible(found) = of(limited, ["NORTH", "MERGE", "RW09"], "jet") else panic("it's too steep")
+  found
+}
+
+test "a relaxation goes as far as each hard limit, and one foot decides whether it's blocked" {
+  expect north_to_rw09_within(none, 4_000).relaxation?.changes
+    == [Change { point: "NORTH", limit: :lowest_ft, from: 15_000, to: 14_500 }]
+
+  expect north_to_rw09_within(14_750, 4_250).relaxation?.changes == [
+    Change { point: "NORTH", limit: :lowest_ft, from: 15_000, to: 14_750 },
+    Change { point: "RW09", limit: :highest_ft, from: 4_000, to: 4_250 },
+  ]
+
+  (north, rw09) = each((14_751, 4_250), (14_750, 4_249))
+  found = north_to_rw09_within(north, rw09)
+  expect found.relaxation is none and found.blocked == found.clashes
+}
+
+test "only the blocked clashes are shown as blocked, with the worst first" {
+  // No descent is allowed, and only C's ceiling can move.
+  text = """
+    \{"classes": \{"jet": \{"max_descent_ft_per_nm": 0}}, "points": \{
+      "A": \{"highest_ft": 900, "hard_highest_ft": 900, "legs_to": \{"B": \{"distance_nm": 1}}},
+      "B": \{"lowest_ft": 1000, "hard_lowest_ft": 1000, "legs_to": \{"C": \{"distance_nm": 1}}},
+      "C": \{"highest_ft": 500, "hard_highest_ft": 1000, "legs_to": \{"D": \{"distance_nm": 1}}},
+      "D": \{"highest_ft": 800, "hard_highest_ft": 800}}}
+    """
+
+  route: List<Name> = ["A", "B", "C", "D"]
+  :impossible(found) = of(json.decode<Draft>(text), route, "jet") else panic("B is too high")
+  expect found.clashes.map(clash => clash.shortfall_ft) == [500, 200, 100]
+  expect found.relaxation is none and found.blocked == copy found.clashes[1..]
 }
 
 // Either restriction may be missing, and they reach the ends of the range.
@@ -67,6 +103,7 @@ test "a report only names restrictions that the designer entered, and its change
   var edited = single_route([first] + middle.first_items(20) + [last])
   route = edited.points.keys()
   :impossible(found) = of(edited, route, "jet") else return
+  suggested = found.relaxation else panic("it has no hard limits")
 
   for clash in found.clashes {
     expect edited.point(clash.lowest.point).lowest_ft == clash.lowest.ft
@@ -76,7 +113,7 @@ test "a report only names restrictions that the designer entered, and its change
     expect (clash.kind is :too_steep) == is_floor_first
   }
 
-  for change in found.relaxation.changes {
+  for change in suggested.changes {
     edit point = edited.points.get(change.point) else panic("it's one of the route's")
     match change.limit {
       :lowest_ft => {
@@ -90,10 +127,10 @@ test "a report only names restrictions that the designer entered, and its change
     }
   }
 
-  moved = found.relaxation.changes.sum(change => (change.to - change.from).abs())
-  expect found.relaxation.total_ft == moved
+  moved = suggested.changes.sum(change => (change.to - change.from).abs())
+  expect suggested.total_ft == moved
   :flyable(mended) = of(edited, route, "jet") else panic("the relaxation didn't mend the route")
   for i, window in mended.windows {
-    expect window.lowest_ft <= found.relaxation.altitudes_ft[i] <= window.highest_ft
+    expect window.lowest_ft <= suggested.altitudes_ft[i] <= window.highest_ft
   }
 }

@@ -2,6 +2,13 @@
 // than its Cost says, and the one that's traced backward misses by exactly that.
 part of relaxation
 
+spec fn descends_through(course: [Crossing], windows: Plan, altitudes: [Altitude]) -> Bool {
+  is_descent(course, altitudes)
+    and windows.lowest.size == course.size
+    and windows.highest.size == course.size
+    and every i in 0..course.size { windows.lowest[i] <= altitudes[i] <= windows.highest[i] }
+}
+
 spec fn Cost.at(self, altitude: Int) -> Int {
   @least
     + @floors.sum(floor => max(floor - altitude, 0))
