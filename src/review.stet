@@ -1,8 +1,9 @@
-// Shows which of a revision's routes are flyable, and why the others aren't. Nothing here is
-// stored, so every answer is worked out from the revision itself.
+// Shows which of a revision's routes are flyable, why the others aren't, and how to repair them.
+// Nothing here is stored, so every answer is worked out from the revision itself.
 import error
 import format { Flat }
 import json { Json }
+import url
 import server/db { Page }
 import server/http { SignedIn }
 import server/verbs { Verbs }
@@ -10,13 +11,16 @@ import ./access { User }
 import ./arrivals
 import ./descent { Altitude }
 import ./draft { Draft, Name, can_fly }
+import ./repair { Repair, Step }
 import ./report { Report }
 import ./routes { Route }
 
 pub fn add_routes(edit router: http.Router<User>) {
-  // A search may judge every route for every class, which takes 0.4 s on the largest draft.
+  // These may judge every route for every class. On the largest draft, a search takes 0.4 s and a
+  // repair 1 s.
   router.with(http.Options { cpu: 5s }, group => {
     group.read("GET /arrivals/:arrival/revisions/:revision/routes", list_routes)
+    group.read("GET /arrivals/:arrival/revisions/:revision/repair", show_repair)
   })
 
   router.read("GET /arrivals/:arrival/revisions/:revision/routes/:route/classes/:class", show_route)
@@ -253,4 +257,39 @@ fn detail_of(draft: Draft, route: Int, class: Name) -> Detail {
 
   points = error.found(routes.find(draft, route, class))
   Detail { route, points, class, report: Flat(report.of(draft, points, class)) }
+}
+
+// `classes=` is an empty list, and doesn't stand for all of them.
+data RepairQuery { classes: Text? = none, step_ft: Step = 100 }
+RepairQuery is http.Query { null_is_none = false }
+
+fn show_repair(
+  _: SignedIn<User>,
+  request: http.Request,
+  arrival: Int,
+  revision: Int,
+  query: RepairQuery,
+) -> Repair {
+  // The library ignores other names, so `class=jet` would repair every class.
+  (_, query_text) = request.target().cut('?')
+  for param in url.parse_query(query_text else "") {
+    if param.name != "classes" and param.name != "step_ft" {
+      fail error.with_field(error.bad_request("isn't classes or step_ft"), param.name)
+    }
+  }
+
+  saved = arrivals.find_revision(arrival, revision).draft.value
+  classes = chosen_classes(saved, query.classes)
+  request.compute(() => repair.of(saved, classes, query.step_ft))
+}
+
+// Each is there once, in order of their names.
+fn chosen_classes(draft: Draft, listed: Str?) -> List<Name> {
+  all = draft.classes.keys().sorted()
+  names = (listed else return all).split(',').list()
+  if not names.all(name => all.any(class => class == name)) {
+    fail error.with_field(error.bad_request("must list some of the draft's classes"), "classes")
+  }
+
+  all.filter(class => names.has(class))
 }
