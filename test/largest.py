@@ -3,6 +3,7 @@
 drafts' own numbers."""
 import json
 import os
+import random
 import subprocess
 import time
 import urllib.error
@@ -54,6 +55,29 @@ def assert_flies(draft, points, altitudes):
     assert all(0 <= a - b <= 100 for a, b in zip(altitudes, altitudes[1:]))
 
 
+def longest_routes(limits):
+    """A thousand routes that share nearly every point, and differ by the short cuts that they take.
+    Each class has its own limit on each leg."""
+    draft = draft_of([[name] for name in NAMES], limits)
+    legs, start = [(at, at + 1) for at in range(199)], 0
+    for ways in [2, 2, 2, 5, 5, 5]:
+        legs += [(start, start + length) for length in range(2, ways + 1)]
+        start += ways
+    rng = random.Random(1)
+    for a, b in legs:
+        rates = {name: rng.randrange(100) for name in CLASSES}
+        leg = {"distance_nm": 1, "max_descent_ft_per_nm": rates}
+        draft["points"][NAMES[a]]["legs_to"][NAMES[b]] = leg
+    return draft
+
+
+def repair_of(token, revision, query=""):
+    started = time.monotonic()
+    repair = call(token, "GET", f"{revision}/repair?{query}")
+    assert time.monotonic() - started < 5
+    return repair
+
+
 def check():
     designer, reviewer = (
         call(ADMIN, "POST", "/accounts", {"name": role, "role": role}, 201)["token"]
@@ -100,17 +124,44 @@ def check():
     # The most legs, which is the largest body.
     most_legs = draft_of([NAMES[:10], NAMES[10:110]], lambda _: exactly(5_000))
     call(designer, "POST", "/arrivals/1/revisions", {"based_on": 1, "draft": most_legs}, 201)
+    unchanged = repair_of(reviewer, "/arrivals/1/revisions/2")
+    assert unchanged == {"verdict": "flyable", "total_ft": 0, "changes": [], "draft": most_legs}
 
     # The longest route, with each leg a foot too steep, so that every pair of points clashes.
     steep = draft_of([[name] for name in NAMES], lambda depth: exactly(50_000 - 101 * depth))
-    route = f"{save(steep, 1)}/routes/1/classes/{CLASSES[0]}"
+    revision = save(steep, 1)
+    route = f"{revision}/routes/1/classes/{CLASSES[0]}"
     report = call(reviewer, "GET", route)
     assert len(report["clashes"]) == 200 * 199 // 2 and report["clashes"][0]["shortfall_ft"] == 199
     assert report["relaxation"]["total_ft"] == sum(abs(depth - 100) for depth in range(200))
+    to_the_foot = repair_of(reviewer, revision, "step_ft=1")
+    assert to_the_foot["total_ft"] == report["relaxation"]["total_ft"]
     call(reviewer, "PUT", f"{route}/approval", status=409)
     for change in report["relaxation"]["changes"]:
         steep["points"][change["point"]][change["limit"]] = change["to"]
     assert_flies(steep, NAMES, report["relaxation"]["altitudes_ft"])
+
+    # The slowest repair, with its restrictions all over the range. Its draft is saved and flown.
+    rng = random.Random(2)
+    revision = save(longest_routes(lambda _: exactly(rng.randrange(-2_000, 100_001))), 1_000)
+    for query in ["step_ft=1", "step_ft=1000"]:
+        repair = repair_of(reviewer, revision, query)
+        assert repair["verdict"] == "repairable"
+        repaired = save(repair["draft"], 1_000)
+        assert call(reviewer, "GET", f"{repaired}/routes?verdict=impossible")["items"] == []
+
+    # The longest reply, in which every pair of points is blocked. Several reviewers ask at once.
+    def fixed(depth):
+        return {**exactly(depth), "hard_lowest_ft": depth, "hard_highest_ft": depth}
+
+    revision = save(longest_routes(fixed), 1_000)
+    blocked = repair_of(reviewer, revision)["blocked"]
+    pairs = [(each["lowest"]["point"], each["highest"]["point"]) for each in blocked]
+    climbs = [(at + feet, at) for feet in range(199, 0, -1) for at in range(200 - feet)]
+    assert pairs == [(NAMES[floor], NAMES[ceiling]) for floor, ceiling in climbs]
+    with ThreadPoolExecutor(4) as pool:
+        replies = pool.map(lambda _: call(reviewer, "GET", f"{revision}/repair"), range(4))
+        assert all(reply["blocked"] == blocked for reply in replies)
 
     # One past each limit is refused.
     too_long = draft_of([[name] for name in NAMES + ["EXTRA"]], lambda _: {})
