@@ -122,3 +122,29 @@ pub proof fn impossible_course_has_a_clash(course: [Crossing]) {
     }
   }
 }
+
+pub spec fn has_no_clash(course: [Crossing]) -> Bool {
+  every floor_at in 0..course.size {
+    every ceiling_at in 0..course.size { shortfall(course, floor_at, ceiling_at) <= 0 }
+  }
+}
+
+pub proof fn course_with_no_clash_is_flyable(course: List<Crossing>) {
+  require has_no_clash(course)
+  claim any altitudes: List<Altitude> { flies(course, altitudes) }
+
+  lowest = descent.lowest_descent(course)
+  prove every at in 0..course.size { lowest[at] <= course[at].ceiling } by {
+    clears_ceiling(course, at)
+  }
+
+  prove flies(course, lowest)
+}
+
+// Moving a course's restrictions doesn't change what an aircraft can lose along it.
+pub proof fn same_legs_reach_as_far(a: [Crossing], b: [Crossing], from: Int, to: Int) {
+  require a.size == b.size and every i in 0..a.size { a[i].max_drop == b[i].max_drop }
+  claim reach(a, from, to) == reach(b, from, to)
+
+  if 0 <= from < to < a.size { same_legs_reach_as_far(a, b, from, to - 1) }
+}

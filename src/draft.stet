@@ -133,6 +133,13 @@ pub fn Draft.course(self, route: [Name], class: Name) -> List<Crossing> {
 
 // The same course, with each restriction moved to its hard limit.
 pub fn Draft.loosest_course(self, route: [Name], class: Name) -> List<Crossing> {
+  claim result.size == route.size
+  claim every i, crossing in result {
+    crossing.floor == (@points.get(route[i])?.hard_lowest_ft else min_altitude)
+      and crossing.ceiling == (@points.get(route[i])?.hard_highest_ft else max_altitude)
+      and crossing.max_drop == @course(route, class)[i].max_drop
+  }
+
   course = @course(route, class)
   List.filled_by(route.size, i => {
     point = @point(route[i])
@@ -192,4 +199,14 @@ pub proof fn other_branches_are_ignored(a: Draft, b: Draft, route: [Name], class
   claim if a.course(route, class) returns in_a and b.course(route, class) returns in_b {
     in_a == in_b
   }
+}
+
+pub proof fn other_hard_limits_are_ignored(a: Draft, b: Draft, route: [Name], class: Name) {
+  require agree_on(a, b, route, class) and agree_on_hard_limits(a, b, route)
+  claim if a.loosest_course(route, class) returns in_a
+      and b.loosest_course(route, class) returns in_b {
+    in_a == in_b
+  }
+
+  other_branches_are_ignored(a, b, route, class)
 }

@@ -111,7 +111,9 @@ fn closest_descent(course: [Crossing], windows: Plan) -> List<Altitude> {
 
     // Each point starts out at its best altitude.
     invariant every i in 0..at { altitudes[i] == costs[i + 1].best }
-    invariant every i in 0..at { follows(costs[i], course[i], costs[i + 1]) }
+    invariant every i in 0..at {
+      follows(costs[i], course[i], windows.lowest[i], windows.highest[i], costs[i + 1])
+    }
 
     spec before = cost
     cost.fly_leg(crossing.max_drop)
@@ -119,7 +121,7 @@ fn closest_descent(course: [Crossing], windows: Plan) -> List<Altitude> {
     cost.add_ceiling(crossing.ceiling)
     cost.confine(windows.lowest[at], windows.highest[at])
     altitudes.push(cost.best)
-    prove follows(before, crossing, cost)
+    prove follows(before, crossing, windows.lowest[at], windows.highest[at], cost)
     spec costs = costs + [cost]
   }
 
@@ -133,14 +135,16 @@ fn closest_descent(course: [Crossing], windows: Plan) -> List<Altitude> {
       altitudes[k - 1] == best_start(costs[k], course[k].max_drop, altitudes[k])
     }
 
+    invariant every k in 0..course.size { windows.lowest[k] <= altitudes[k] <= windows.highest[k] }
+
     altitudes[i - 1] = max(altitudes[i], min(altitudes[i - 1], altitudes[i] + course[i].max_drop))
   }
 
-  proof traced_descent_costs_the_least(course, costs, altitudes)
+  proof traced_descent_costs_the_least(course, windows, costs, altitudes)
   prove every other: List<Altitude> {
-    if is_descent(course, other) { cost.least <= missed(course, other, course.size) }
+    if descends_through(course, windows, other) { cost.least <= missed(course, other, course.size) }
   } by {
-    no_descent_costs_less(course, costs, other, course.size)
+    no_descent_costs_less(course, windows, costs, other, course.size)
   }
 
   altitudes

@@ -129,6 +129,13 @@ spec fn Change.is_allowed(self, draft: Draft) -> Bool {
   overshoot(@limit, hard_limit(draft, @point, @limit), @to) == 0
 }
 
+// Moving both restrictions to their hard limits wouldn't make up the shortfall.
+spec fn Clash.outlasts_hard_limits(self, draft: Draft) -> Bool {
+  (@lowest.ft - hard_limit(draft, @lowest.point, :lowest_ft))
+      + (hard_limit(draft, @highest.point, :highest_ft) - @highest.ft)
+    < @shortfall_ft
+}
+
 // The altitude meets the restriction where a change puts it, or where it is if none does.
 spec fn meets_after(
   draft: Draft,
@@ -201,6 +208,19 @@ pub fn of(draft: Draft, route: [Name], class: Name) -> Report {
     suggested.is_smallest(draft, route, class)
   }
 
+  // It's blocked just when no changes within the hard limits would mend the route.
+  claim if result is :impossible(found) {
+    (found.relaxation is none) == (found.blocked is not none)
+  }
+
+  claim if result is :impossible(found) and found.blocked is some(blocked) {
+    not blocked.is_empty()
+      and blocked == found.clashes.filter(clash => clash.outlasts_hard_limits(draft))
+      and every other: Relaxation {
+        not mends(draft, route, class, other.changes, other.altitudes_ft)
+      }
+  }
+
   // Taking the suggestion tightens nothing, so it can't cost another route or class its verdict.
   claim if result is :impossible(found) and found.relaxation is some(suggested) {
     every change in suggested.changes { change.loosens() }
@@ -241,13 +261,20 @@ pub fn of(draft: Draft, route: [Name], class: Name) -> Report {
     proof named_clashes_are_the_drafts(draft, route, class, course, named)
 
     suggested = relax(draft, route, class)
-    blocked = if suggested is none {
-      some(named.filter(clash => clash.is_blocked(draft)))
-    } else {
-      none
+    if suggested is not none {
+      return :impossible(Impossible { clashes: named, relaxation: suggested, blocked: none })
     }
 
-    return :impossible(Impossible { clashes: named, relaxation: suggested, blocked })
+    proof some_clash_is_blocked(
+      draft,
+      route,
+      class,
+      course,
+      draft.loosest_course(route, class),
+      named,
+    )
+    blocked = blocked_among(draft, named)
+    return :impossible(Impossible { clashes: named, relaxation: none, blocked })
   }
 
   prove every i in 0..route.size {
@@ -272,6 +299,28 @@ pub proof fn other_branches_change_no_report(a: Draft, b: Draft, route: [Name], 
   claim if of(a, route, class) returns in_a and of(b, route, class) returns in_b { in_a == in_b }
 
   draft.other_branches_are_ignored(a, b, route, class)
+  draft.other_hard_limits_are_ignored(a, b, route, class)
+  if of(a, route, class) returns in_a and in_a is :impossible(found) {
+    filter_same(
+      found.clashes,
+      clash => clash.outlasts_hard_limits(a),
+      clash => clash.outlasts_hard_limits(b),
+    )
+  }
+}
+
+// Hard limits only bear on the relaxation, and on what's blocked.
+pub proof fn hard_limits_change_no_verdict(a: Draft, b: Draft, route: [Name], class: Name) {
+  require draft.agree_on(a, b, route, class) and has_no_repeats(route)
+  claim if of(a, route, class) returns in_a and of(b, route, class) returns in_b {
+    if in_a is :impossible(one) and in_b is :impossible(other) {
+      one.clashes == other.clashes
+    } else {
+      in_a == in_b
+    }
+  }
+
+  draft.other_branches_are_ignored(a, b, route, class)
 }
 
 // Returns none if no relaxation keeps within the hard limits.
@@ -282,10 +331,34 @@ fn relax(draft: Draft, route: [Name], class: Name) -> Relaxation? {
     every change in suggested.changes { change.loosens() }
   }
 
-  course = draft.course(route, class)
-  smallest = try relaxation.smallest(course, draft.loosest_course(route, class))
+  claim if result is none {
+    every other: Relaxation {
+      not mends(draft, route, class, other.changes, other.altitudes_ft)
+    }
+  }
+
+  claim if result is none {
+    every altitudes: List<Altitude> {
+      not descent.flies(draft.loosest_course(route, class), altitudes)
+    }
+  }
+
+  (course, loosest) = (draft.course(route, class), draft.loosest_course(route, class))
+  prove every other: Relaxation {
+    if mends(draft, route, class, other.changes, other.altitudes_ft) {
+      descent.flies(loosest, other.altitudes_ft)
+    }
+  } by {
+    mended_route_is_within_hard_limits(
+      draft, route, class, course, loosest, other.changes, other.altitudes_ft,
+    )
+  }
+
+  smallest = try relaxation.smallest(course, loosest)
   suggested = name_relaxation(route, course, smallest)
-  proof named_changes_mend_the_draft(draft, route, class, course, smallest, suggested.changes)
+  proof named_changes_mend_the_draft(
+    draft, route, class, course, loosest, smallest, suggested.changes,
+  )
   prove every other: Relaxation {
     if mends(draft, route, class, other.changes, other.altitudes_ft) {
       suggested.total_ft <= other.changes.sum(change => change.feet())
@@ -299,8 +372,21 @@ fn relax(draft: Draft, route: [Name], class: Name) -> Relaxation? {
   suggested
 }
 
-fn Clash.is_blocked(self, draft: Draft) -> Bool {
-  draft.point(@lowest.point).room_below() + draft.point(@highest.point).room_above() < @shortfall_ft
+fn blocked_among(draft: Draft, found: [Clash]) -> List<Clash> {
+  proved require every clash in found {
+    draft.points.has(clash.lowest.point)
+      and draft.points.has(clash.highest.point)
+      and entered(draft, clash.lowest.point, :lowest_ft) == clash.lowest.ft
+      and entered(draft, clash.highest.point, :highest_ft) == clash.highest.ft
+  }
+
+  claim result == found.filter(clash => clash.outlasts_hard_limits(draft))
+
+  found.filter(clash => {
+    room =
+      draft.point(clash.lowest.point).room_below() + draft.point(clash.highest.point).room_above()
+    room < clash.shortfall_ft
+  })
 }
 
 fn name_clashes(route: [Name], course: [Crossing]) -> List<Clash> {

@@ -12,6 +12,19 @@ spec fn is_course_of(draft: Draft, route: [Name], class: Name, course: [Crossing
     }
 }
 
+spec fn is_loosest_of(
+  draft: Draft,
+  route: [Name],
+  course: [Crossing],
+  loosest: [Crossing],
+) -> Bool {
+  course.size == route.size and loosest.size == route.size and every i, crossing in loosest {
+    crossing.floor == hard_limit(draft, route[i], :lowest_ft)
+      and crossing.ceiling == hard_limit(draft, route[i], :highest_ft)
+      and crossing.max_drop == course[i].max_drop
+  }
+}
+
 // ## Clashes
 
 spec fn Clash.names(self, route: [Name], course: [Crossing], low: Int, high: Int) -> Bool {
@@ -90,6 +103,38 @@ proof fn named_clashes_are_the_drafts(
   }
 }
 
+// If the loosest course can't be flown, it has a clash, and that's one of the route's own.
+proof fn some_clash_is_blocked(
+  draft: Draft,
+  route: [Name],
+  class: Name,
+  course: [Crossing],
+  loosest: List<Crossing>,
+  shown: [Clash],
+) {
+  require is_course_of(draft, route, class, course) and is_loosest_of(draft, route, course, loosest)
+  require names_the_clashes(route, course, shown) and has_no_repeats(route)
+  require every altitudes: List<Altitude> { not descent.flies(loosest, altitudes) }
+  claim any clash in shown { clash.outlasts_hard_limits(draft) }
+
+  if clashes.has_no_clash(loosest) { clashes.course_with_no_clash_is_flyable(loosest) }
+  prove every low in 0..route.size {
+    every high in 0..route.size {
+      if clashes.shortfall(loosest, low, high) > 0 {
+        any clash in shown { clash.outlasts_hard_limits(draft) }
+      }
+    }
+  } by {
+    clashes.same_legs_reach_as_far(course, loosest, low, high)
+    prove clashes.shortfall(course, low, high) > 0
+    prove every clash in shown {
+      if clash.lowest.point == route[low] and clash.highest.point == route[high] {
+        clash.names(route, course, low, high) and clash.outlasts_hard_limits(draft)
+      }
+    }
+  }
+}
+
 // ## Relaxations
 
 spec fn limit_of(crossing: Crossing, limit: Limit) -> Int {
@@ -130,13 +175,28 @@ proof fn named_changes_mend_the_draft(
   route: [Name],
   class: Name,
   course: [Crossing],
+  loosest: [Crossing],
   found: relaxation.Relaxation,
   changes: [Change],
 ) {
   require is_course_of(draft, route, class, course) and has_no_repeats(route)
-  require relaxation.relaxes(found.course, course) and descent.flies(found.course, found.altitudes)
+  require is_loosest_of(draft, route, course, loosest) and found.mends(course, loosest)
   require names_the_changes(route, course, found.course, changes, route.size)
   claim mends(draft, route, class, changes, found.altitudes)
+}
+
+proof fn mended_route_is_within_hard_limits(
+  draft: Draft,
+  route: [Name],
+  class: Name,
+  course: [Crossing],
+  loosest: [Crossing],
+  changes: List<Change>,
+  altitudes: List<Altitude>,
+) {
+  require is_course_of(draft, route, class, course) and is_loosest_of(draft, route, course, loosest)
+  require mends(draft, route, class, changes, altitudes)
+  claim descent.flies(loosest, altitudes)
 }
 
 spec fn feet_at(changes: [Change], name: Name, limit: Limit) -> Int {
