@@ -97,11 +97,36 @@ spec fn leg_between(draft: Draft, from: Name, to: Name) -> Leg? {
   point.legs_to.get(to)
 }
 
+pub spec fn is_flyable(draft: Draft, route: [Name], class: Name) -> Bool {
+  any altitudes: List<Altitude> { can_fly(draft, route, class, altitudes) }
+}
+
 // ## Courses
+
+pub spec fn floor_of(draft: Draft, name: Name) -> Int {
+  draft.points.get(name)?.lowest_ft else min_altitude
+}
+
+pub spec fn ceiling_of(draft: Draft, name: Name) -> Int {
+  draft.points.get(name)?.highest_ft else max_altitude
+}
+
+// What `Draft.course` returns, for claims about routes and classes that the code hasn't asked for.
+pub spec fn course_of(draft: Draft, route: [Name], class: Name) -> [Crossing] {
+  range_list(0, route.size).map(i => Crossing {
+    floor: floor_of(draft, route[i]),
+    ceiling: ceiling_of(draft, route[i]),
+    max_drop: if i == 0 {
+      0
+    } else {
+      max(hundredths_of_drop(draft, route[i - 1], route[i], class), 0) / 100
+    },
+  })
+}
 
 // What this route asks of this class. Both have to be the draft's own.
 pub fn Draft.course(self, route: [Name], class: Name) -> List<Crossing> {
-  claim result.size == route.size
+  claim result.size == route.size and result == course_of(self, route, class)
   claim every altitudes: List<Altitude> {
     descent.flies(result, altitudes) == can_fly(self, route, class, altitudes)
   }
