@@ -86,7 +86,7 @@ spec fn can_lose(draft: Draft, from: Name, to: Name, class: Name, feet: Int) -> 
 
 // The distance times the descent limit, in hundredths of a foot. It's negative if the draft has no
 // such leg or class.
-spec fn hundredths_of_drop(draft: Draft, from: Name, to: Name, class: Name) -> Int {
+pub spec fn hundredths_of_drop(draft: Draft, from: Name, to: Name, class: Name) -> Int {
   leg = leg_between(draft, from, to) else return -1
   usual = draft.classes.get(class) else return -1
   leg.distance_nm.units * (leg.max_descent_ft_per_nm.get(class) else usual.max_descent_ft_per_nm)

@@ -37,7 +37,7 @@ spec fn can_fly_through(draft: Draft, route: [Name], class: Name, at: Int, altit
 }
 
 // What the designer entered, if anything.
-spec fn entered(draft: Draft, name: Name, limit: Limit) -> Altitude? {
+pub spec fn entered(draft: Draft, name: Name, limit: Limit) -> Altitude? {
   point = try draft.points.get(name)
   if limit is :lowest_ft { point.lowest_ft } else { point.highest_ft }
 }
@@ -114,10 +114,12 @@ spec fn are_changes_to(draft: Draft, route: [Name], changes: [Change]) -> Bool {
     }
 }
 
-spec fn Change.moves(self, name: Name, limit: Limit) -> Bool { @point == name and @limit == limit }
+pub spec fn Change.moves(self, name: Name, limit: Limit) -> Bool {
+  @point == name and @limit == limit
+}
 
 // The furthest that a restriction may be moved.
-spec fn hard_limit(draft: Draft, name: Name, limit: Limit) -> Int {
+pub spec fn hard_limit(draft: Draft, name: Name, limit: Limit) -> Int {
   if limit is :lowest_ft {
     draft.points.get(name)?.hard_lowest_ft else descent.min_altitude
   } else {
@@ -170,7 +172,7 @@ spec fn mends(
     }
 }
 
-spec fn Change.feet(self) -> Int { (@to - @from).abs() }
+pub spec fn Change.feet(self) -> Int { (@to - @from).abs() }
 
 spec fn Change.loosens(self) -> Bool {
   if @limit is :lowest_ft { @to < @from } else { @to > @from }

@@ -270,6 +270,16 @@ fn show_repair(
   revision: Int,
   query: RepairQuery,
 ) -> Repair {
+  // The reply is worked out from the revision that the URL names, as the query asks.
+  claim if succeeds {
+    any arrivals.find_revision(in_arrival, number) returned found {
+      in_arrival == arrival
+        and number == revision
+        and repair_of(found.draft.value, query) returns expected
+        and identical(expected, result)
+    }
+  }
+
   // The library ignores other names, so `class=jet` would repair every class.
   (_, query_text) = request.target().cut('?')
   for param in url.parse_query(query_text else "") {
@@ -279,12 +289,40 @@ fn show_repair(
   }
 
   saved = arrivals.find_revision(arrival, revision).draft.value
-  classes = chosen_classes(saved, query.classes)
-  request.compute(() => repair.of(saved, classes, query.step_ft))
+  shown = request.compute(() => repair_of(saved, query))
+
+  // This has the prover look at what `compute` returned.
+  prove if shown is :blocked(found) { not found.blocked.is_empty() }
+  shown
+}
+
+fn repair_of(draft: Draft, query: RepairQuery) -> Repair {
+  claim fails == (chosen_classes(draft, query.classes) fails _)
+  claim if succeeds {
+    chosen_classes(draft, query.classes) returns classes
+      and identical(result, repair.of(draft, classes, query.step_ft))
+  }
+
+  repair.of(draft, chosen_classes(draft, query.classes), query.step_ft)
 }
 
 // Each is there once, in order of their names.
 fn chosen_classes(draft: Draft, listed: Str?) -> List<Name> {
+  claim fails
+    == (listed is some(text) and any name in text.parts(',') {
+      every class, _ in draft.classes { class.bytes != name }
+    })
+
+  claim if succeeds {
+    every class: Name {
+      result.has(class)
+        == (draft.classes.has(class) and match listed {
+          some(text) => text.parts(',').has(class.bytes)
+          none => true
+        })
+    }
+  }
+
   all = draft.classes.keys().sorted()
   names = (listed else return all).split(',').list()
   if not names.all(name => all.any(class => class == name)) {
