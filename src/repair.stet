@@ -170,6 +170,31 @@ spec fn are_the_blocked(
   }
 }
 
+spec fn are_in_order_of_names(changes: [Change]) -> Bool {
+  every j, later in changes {
+    every i in 0..j {
+      changes[i].point < later.point
+        or (changes[i].moves(later.point, :lowest_ft) and later.limit is :highest_ft)
+    }
+  }
+}
+
+spec fn is_named_before(one: Clash, other: Clash) -> Bool {
+  one.lowest.point < other.lowest.point
+    or (one.lowest.point == other.lowest.point and one.highest.point < other.highest.point)
+}
+
+// No pair is there twice. The largest shortfall is first, and ties go by the points' names.
+spec fn are_worst_first(shown: [BlockedClash]) -> Bool {
+  every j in 0..shown.size {
+    every i in 0..j {
+      (earlier, later) = (shown[i].clash.value, shown[j].clash.value)
+      (is_named_before(earlier, later) and earlier.shortfall_ft >= later.shortfall_ft)
+        or (is_named_before(later, earlier) and earlier.shortfall_ft > later.shortfall_ft)
+    }
+  }
+}
+
 // ## Repairs
 
 // The draft has to be a saved one.
@@ -178,6 +203,7 @@ pub fn of(draft: Draft, classes: [Name], step: Step) -> Repair {
   claim if result is :flyable(found) | :repairable(found) {
     is_best_repair(found.draft, draft, classes, step)
       and are_the_changes(draft, found.draft, found.changes)
+      and are_in_order_of_names(found.changes)
       and found.total_ft == feet_moved(draft, found.draft)
       and found.changes.is_empty() == (result is :flyable(_))
   }
@@ -192,9 +218,7 @@ pub fn of(draft: Draft, classes: [Name], step: Step) -> Repair {
   claim if result is :blocked(found) {
     not found.blocked.is_empty()
       and are_the_blocked(draft, routes.of_saved(draft), classes, step, found.blocked)
-      and every i in 1..found.blocked.size {
-        found.blocked[i - 1].clash.value.shortfall_ft >= found.blocked[i].clash.value.shortfall_ft
-      }
+      and are_worst_first(found.blocked)
   }
 
   all = routes.of_saved(draft)
@@ -250,22 +274,22 @@ fn survey_of(draft: Draft, all: [Route], classes: [Name], step: Step) -> Survey 
 }
 
 fn blocked_clashes(draft: Draft, survey: Survey, classes: [Name]) -> List<BlockedClash> {
-  proved require survey.is_square()
+  proved require survey.is_square() and is_rising(survey.names)
   claim survey.has_only_blocked(draft, classes, result)
   claim every floor in 0..survey.names.size {
     survey.has_blocked_of(result, floor, survey.names.size)
   }
 
-  claim every i in 1..result.size {
-    result[i - 1].clash.value.shortfall_ft >= result[i].clash.value.shortfall_ft
-  }
+  claim are_worst_first(result)
 
   var blocked = List<BlockedClash>()
   for floor, row in survey.shortfalls {
     invariant survey.has_only_blocked(draft, classes, blocked)
     invariant every done in 0..floor { survey.has_blocked_of(blocked, done, survey.names.size) }
+    invariant survey.are_listed_before(blocked, floor, 0)
 
     for ceiling, pair in row {
+      invariant survey.are_listed_before(blocked, floor, ceiling)
       invariant survey.has_only_blocked(draft, classes, blocked)
       invariant every done in 0..floor { survey.has_blocked_of(blocked, done, survey.names.size) }
       invariant survey.has_blocked_of(blocked, floor, ceiling)
@@ -338,10 +362,16 @@ fn changes_between(draft: Draft, repaired: Draft, names: [Name]) -> List<Change>
     lowered(draft, repaired, name) >= 0 and raised(draft, repaired, name) >= 0
   }
 
-  claim are_the_changes(draft, repaired, result)
+  proved require is_rising(names)
+  claim are_the_changes(draft, repaired, result) and are_in_order_of_names(result)
 
   var changes = List<Change>()
   for i, point in names {
+    invariant are_in_order_of_names(changes)
+    invariant every change in changes {
+      any k in 0..i { change.point == names[k] }
+    }
+
     invariant every change in changes {
       change.from != change.to
         and entered(draft, change.point, change.limit) == change.from

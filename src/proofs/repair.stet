@@ -12,6 +12,12 @@ spec fn are_the_names(draft: Draft, names: [Name]) -> Bool {
     and every name: Name { names.has(name) == draft.points.has(name) }
 }
 
+spec fn is_rising(names: [Name]) -> Bool {
+  every j in 0..names.size {
+    every i in 0..j { names[i] < names[j] }
+  }
+}
+
 spec fn Survey.is_square(self) -> Bool {
   worst.is_table(@shortfalls, @names.size)
     and @needs.size == @names.size
@@ -23,6 +29,7 @@ spec fn Survey.is_square(self) -> Bool {
 spec fn Survey.is_of(self, draft: Draft, all: [Route], classes: [Name], step: Step) -> Bool {
   @is_square()
     and are_the_names(draft, @names)
+    and is_rising(@names)
     and routes.lists_the_routes(draft, all)
     and (every class in classes { draft.classes.has(class) })
     and worst.are_real(@shortfalls, draft, @names, all, classes)
@@ -393,6 +400,22 @@ spec fn Survey.has_blocked_of(self, shown: [BlockedClash], floor: Int, count: In
       shows(shown, @names[floor], @names[ceiling], @shortfalls[floor][ceiling].shortfall)
     }
   }
+}
+
+// They're in order of their names, and all come before this floor and ceiling.
+spec fn Survey.are_listed_before(self, shown: [BlockedClash], floor: Int, ceiling: Int) -> Bool {
+  (every j in 0..shown.size {
+    every i in 0..j { is_named_before(shown[i].clash.value, shown[j].clash.value) }
+  })
+    and every each in shown {
+      any f in 0..@names.size {
+        any c in 0..@names.size {
+          each.clash.value.lowest.point == @names[f]
+            and each.clash.value.highest.point == @names[c]
+            and (f < floor or (f == floor and c < ceiling))
+        }
+      }
+    }
 }
 
 proof fn listed_pairs_are_the_blocked(
