@@ -137,8 +137,6 @@ pub proof fn course_with_no_clash_is_flyable(course: List<Crossing>) {
   prove every at in 0..course.size { lowest[at] <= course[at].ceiling } by {
     clears_ceiling(course, at)
   }
-
-  prove flies(course, lowest)
 }
 
 // Moving a course's restrictions doesn't change what an aircraft can lose along it.

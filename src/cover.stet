@@ -67,6 +67,7 @@ pub fn fewest(needs: [List<Int>], room: Moves) -> Moves {
   prove every other: Moves {
     if other.meets(needs) and other.fits(room) { moves.is_as_good_as(other) }
   } by {
+    // Any other answer includes the forced moves, and the rest of it meets what's left.
     prove forced.fits(other)
     beyond = other.less(forced)
     prove beyond.meets(left)
@@ -137,7 +138,7 @@ fn fewest_without_limits(needs: [List<Int>]) -> Moves {
   partners = neediest_pairing(needs)
   var down = List.filled(count, 0)
   loop {
-    invariant down.size == count and every steps in down { steps >= 0 }
+    // No floor is yet lower than it has to be in any answer that has the least total.
     invariant every other: Moves {
       if other.is_tight(needs, partners) {
         every i in 0..count { down[i] <= other.down[i] }
@@ -153,6 +154,8 @@ fn fewest_without_limits(needs: [List<Int>]) -> Moves {
     lower = least_down(needs, up)
     if lower == down {
       moves = Moves { down, up }
+
+      // Every need is met, and the total is just what the pairing needs.
       prove moves.is_tight(needs, partners)
       prove every other: Moves {
         if other.meets(needs) { moves.is_as_good_as(other) }
@@ -175,7 +178,7 @@ fn neediest_pairing(needs: [List<Int>]) -> List<Int> {
   top = needs.filter_map(row => row.max()).max() else 0
   costs = List.filled_by(count * count, at => u32(top - needs[at % count][at / count]))
   partners = graph.min_cost_assignment(count, count, costs)
-    .map(floor => { Int(floor else panic("there's a floor for every ceiling")) })
+    .map(floor => Int(floor else panic("there's a floor for every ceiling")))
 
   if partners.sorted() != List.filled_by(count, i => i) { panic("no floor is used twice") }
   partners

@@ -232,6 +232,4 @@ pub proof fn other_hard_limits_are_ignored(a: Draft, b: Draft, route: [Name], cl
       and b.loosest_course(route, class) returns in_b {
     in_a == in_b
   }
-
-  other_branches_are_ignored(a, b, route, class)
 }

@@ -285,12 +285,9 @@ fn blocked_clashes(draft: Draft, survey: Survey, classes: [Name]) -> List<Blocke
   var blocked = List<BlockedClash>()
   for floor, row in survey.shortfalls {
     invariant survey.has_only_blocked(draft, classes, blocked)
-    invariant every done in 0..floor { survey.has_blocked_of(blocked, done, survey.names.size) }
-    invariant survey.are_listed_before(blocked, floor, 0)
 
     for ceiling, pair in row {
       invariant survey.are_listed_before(blocked, floor, ceiling)
-      invariant survey.has_only_blocked(draft, classes, blocked)
       invariant every done in 0..floor { survey.has_blocked_of(blocked, done, survey.names.size) }
       invariant survey.has_blocked_of(blocked, floor, ceiling)
 

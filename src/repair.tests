@@ -39,7 +39,8 @@ test "a restriction moves by whole steps, and never past its hard limit" {
 
 test "a floor that two routes share is counted once, and lowered no more than it has to be" {
   text = for_jets("""
-    "TOP": \{"lowest_ft": 10000, "legs_to": \{"EAST": \{"distance_nm": 10}, "WEST": \{"distance_nm": 10}}},
+    "TOP": \{"lowest_ft": 10000, "legs_to": \{
+      "EAST": \{"distance_nm": 10}, "WEST": \{"distance_nm": 10}}},
     "EAST": \{"highest_ft": 6500},
     "WEST": \{"highest_ft": 6700}
     """)

@@ -9,7 +9,8 @@ import ./routes { Route, has_no_repeats }
 part proofs/worst
 
 // A route and a class are given by their places in the lists that were searched. If the two never
-// clash, as when they share no route, the shortfall is 0 and the rest means nothing.
+// clash, as when they share no route, the shortfall is 0 and the rest means nothing. The fields
+// are narrow so that the table stays in the processor's cache.
 pub data Worst { shortfall: i32 = 0, route: u16 = 0, class: u8 = 0, is_floor_first: Bool = false }
 
 pub spec fn shortfall_on(draft: Draft, route: [Name], class: Name, low: Int, high: Int) -> Int {
@@ -108,21 +109,7 @@ pub fn of(draft: Draft, names: [Name], all: [Route], classes: [Name]) -> List<Li
   }
 
   var found = List.filled(names.size, List.filled(names.size, Worst {}))
-  for index, route in all {
-    invariant are_real(found, draft, names, all, classes)
-    invariant every done in 0..index {
-      every class in classes { are_bounds(found, draft, names, all[done], class) }
-    }
-
-    spec before = found
-    note_route(edit found, draft, names, all, classes, index)
-    prove every done in 0..index {
-      every class in classes { are_bounds(found, draft, names, all[done], class) }
-    } by {
-      bounds_last(before, found, draft, names, all[done], class)
-    }
-  }
-
+  for index in 0..all.size { note_route(edit found, draft, names, all, classes, index) }
   found
 }
 
@@ -143,24 +130,17 @@ fn note_route(
   places = route.map(name => names.find(name) else panic("a route only has the draft's points"))
   prove are_places(places, names, route)
   for column, class in classes {
-    invariant are_real(found, draft, names, all, classes) and has_grown(old found, found)
     invariant every done in 0..column { are_bounds(found, draft, names, route, classes[done]) }
 
     spec before = found
     course = draft.course(route, class)
     for floor_at, place in places {
       invariant is_table(found, names.size) and has_grown(before, found)
-      invariant has_only_noted(before, found, course, places, index, column)
-      invariant has_noted(found, course, places, column, floor_at)
 
       note_floor(edit found[place], course, places, floor_at, index, column)
     }
 
     proof notes_are_real(before, found, draft, names, all, classes, places, index, column)
-    prove every done in 0..column { are_bounds(found, draft, names, route, classes[done]) } by {
-      bounds_last(before, found, draft, names, route, classes[done])
-    }
-
     proof notes_are_bounds(found, draft, names, route, classes, places, column)
   }
 }

@@ -26,7 +26,6 @@ proof fn total_is_that_of_the_pairs(needs: [List<Int>], partners: [Int], moves: 
 
   permutation_sum(partners, range_list(0, needs.size), floor => moves.down.get(floor) else 0)
   prove moves.down.sum() == range_list(0, needs.size).sum(floor => moves.down.get(floor) else 0)
-  prove moves.up.sum() == range_list(0, needs.size).sum(ceiling => moves.up.get(ceiling) else 0)
   prove partners.sum(floor => moves.down.get(floor) else 0) == range_list(0, needs.size)
     .sum(ceiling => moves.down.get(partners.get(ceiling) else -1) else 0)
 }

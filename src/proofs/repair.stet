@@ -135,8 +135,6 @@ proof fn feet_are_steps(other: Draft, draft: Draft, names: [Name], moves: Moves,
   claim feet_lowered(draft, other) == moves.down.sum() * step
   claim feet_moved(draft, other) == moves.total() * step
 
-  permutation_sum(names, draft.points.keys(), name => lowered(draft, other, name))
-  permutation_sum(names, draft.points.keys(), name => raised(draft, other, name))
   sum_is_scaled(names.map(name => lowered(draft, other, name)), moves.down, step)
   sum_is_scaled(names.map(name => raised(draft, other, name)), moves.up, step)
 }
@@ -236,7 +234,7 @@ proof fn moves_mend_a_route(
 
   routes_are_the_same(other, draft, route)
   prove worst.are_bounds(survey.shortfalls, draft, survey.names, route, class)
-  prove every name in route { survey.names.has(name) } by { route_has_known_points(other, route) }
+  prove every name in route { survey.names.has(name) }
   prove every low in 0..route.size {
     every high in 0..route.size { worst.shortfall_on(other, route, class, low, high) <= 0 }
   } by {
@@ -252,13 +250,6 @@ proof fn moves_mend_a_route(
   }
 
   flyable_route_has_no_clash(other, route, class)
-}
-
-proof fn route_has_known_points(draft: Draft, route: Route) {
-  require is_route(draft, route)
-  claim every i in 0..route.size { draft.points.has(route[i]) }
-
-  prove every i in 0..route.size - 1 { routes.has_leg(draft, route[i], route[i + 1]) }
 }
 
 proof fn fewest_moves_are_the_best_repair(
@@ -280,12 +271,6 @@ proof fn fewest_moves_are_the_best_repair(
 
   claim is_best_repair(best, draft, classes, step)
 
-  prove every name in survey.names {
-    is_whole_steps(lowered(draft, best, name), step)
-      and is_whole_steps(raised(draft, best, name), step)
-  }
-
-  prove loosens(best, draft, step)
   prove every route: Route {
     every class in classes {
       if is_route(best, route) { is_flyable(best, route, class) }
@@ -305,7 +290,6 @@ proof fn fewest_moves_are_the_best_repair(
     repair_has_moves(other, draft, all, classes, step, survey)
     theirs = moves_to(other, draft, survey.names, step)
     feet_are_steps(other, draft, survey.names, theirs, step)
-    prove moves.is_as_good_as(theirs)
   }
 }
 
@@ -452,7 +436,6 @@ proof fn listed_pairs_are_the_blocked(
     )
   }
 
-  prove every each in shown { each.is_real(draft, all, classes, step) }
   prove every route in all {
     every class in classes {
       every low in 0..route.size {
@@ -465,7 +448,6 @@ proof fn listed_pairs_are_the_blocked(
       }
     }
   } by {
-    route_has_known_points(draft, route)
     if survey.names.find(route[low]) is some(floor)
         and survey.names.find(route[high]) is some(ceiling) {
       prove worst.shortfall_on(draft, route, class, low, high)

@@ -118,21 +118,6 @@ proof fn some_clash_is_blocked(
   claim any clash in shown { clash.outlasts_hard_limits(draft) }
 
   if clashes.has_no_clash(loosest) { clashes.course_with_no_clash_is_flyable(loosest) }
-  prove every low in 0..route.size {
-    every high in 0..route.size {
-      if clashes.shortfall(loosest, low, high) > 0 {
-        any clash in shown { clash.outlasts_hard_limits(draft) }
-      }
-    }
-  } by {
-    clashes.same_legs_reach_as_far(course, loosest, low, high)
-    prove clashes.shortfall(course, low, high) > 0
-    prove every clash in shown {
-      if clash.lowest.point == route[low] and clash.highest.point == route[high] {
-        clash.names(route, course, low, high) and clash.outlasts_hard_limits(draft)
-      }
-    }
-  }
 }
 
 // ## Relaxations

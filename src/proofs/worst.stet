@@ -69,18 +69,6 @@ spec fn has_noted(
     }
 }
 
-proof fn bounds_last(
-  before: [List<Worst>],
-  after: [List<Worst>],
-  draft: Draft,
-  names: [Name],
-  route: [Name],
-  class: Name,
-) {
-  require are_bounds(before, draft, names, route, class) and has_grown(before, after)
-  claim are_bounds(after, draft, names, route, class)
-}
-
 proof fn notes_are_real(
   before: [List<Worst>],
   after: [List<Worst>],
@@ -122,6 +110,7 @@ proof fn notes_are_bounds(
   require column == 0 or are_bounds(found, draft, names, route, classes[0])
   claim are_bounds(found, draft, names, route, classes[column])
 
+  // The climbs that a later class skips were noted for the first.
   prove every low in 0..route.size {
     every high in 0..low {
       shortfall_on(draft, route, classes[column], low, high)
