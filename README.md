@@ -3,8 +3,9 @@
 An HTTP service on Postgres that carries altitude limits along branching arrival routes, to find
 those that an aircraft couldn't descend through in time. Designers save drafts. For each route and
 aircraft class, reviewers see either the usable window at every point, or the restrictions that clash
-and the smallest relaxation that would reconcile them. They can approve only what's flyable. It's for
-a training simulator. NOTES.md has the rules, and the choices made where the spec is silent.
+and the smallest relaxation that would reconcile them. They can approve only what's flyable. A repair
+gives one set of changes that mends the whole arrival. It's for a training simulator. NOTES.md has
+the rules, and the choices made where the spec is silent.
 
 ## Running it
 Build it with `stet build`. It needs Postgres 14 or later, and creates its own tables.
@@ -25,6 +26,7 @@ listens on 127.0.0.1:8080, unless you set HOST or PORT.
     api $RAY $REV/routes/1/classes/jet/approval -X PUT        # refused
     api $RAY $REV/routes/1/classes/turboprop/approval -X PUT
     api $RAY $REV/approvals
+    api $DEE "$REV/repair?classes=jet&step_ft=300"
 
 The report on route 1 for a jet is:
 
@@ -37,9 +39,26 @@ The report on route 1 for a jet is:
 
 A clash is `too_steep` or `needs_climb`. A flyable route has `altitudes_ft` and `windows` instead.
 
+## Hard limits and repairs
+A point may have a `hard_lowest_ft`, the lowest that its `lowest_ft` may ever be moved to, and a
+`hard_highest_ft`, the highest for its `highest_ft`. One that equals its restriction fixes it. A
+clash is *blocked* if its two restrictions, each moved as far as is allowed, still don't make up its
+shortfall. A report with such clashes has them as `blocked`, in place of `relaxation`.
+
+A repair makes every route flyable for the chosen `classes`, a comma-separated list that's all of
+them by default. It moves each restriction by whole steps of `step_ft`, which is 1 to 1,000, and 100
+by default. It saves nothing, and has one of three verdicts:
+
+| `verdict` | It has |
+|-|-|
+| `repairable` | `total_ft`, `changes` like a relaxation's, and the changed `draft`, to save as the next revision |
+| `flyable` | The same, with a total of 0 and no changes |
+| `blocked` | Only `blocked`, which has each blocked pair's worst clash, with its `route` and `class` |
+
 ## The API
-examples/harbor.json shows every field of a draft. Below, REV is `/arrivals/:id/revisions/:number`.
-A list takes `limit`, up to 100, and has a `next` to pass as `after` if there's more.
+examples/harbor.json shows every field of a draft but the hard limits. Below, REV is
+`/arrivals/:id/revisions/:number`. A list takes `limit`, up to 100, and has a `next` to pass as
+`after` if there's more.
 
 | Request | Who | What it does |
 |-|-|-|
@@ -52,6 +71,7 @@ A list takes `limit`, up to 100, and has a `next` to pass as `after` if there's 
 | `GET REV` | Any account | Shows the draft |
 | `GET REV/routes` | Any account | Lists each route's verdict for each class. Filter by `verdict` or `class` |
 | `GET REV/routes/:route/classes/:class` | Any account | Shows the full report |
+| `GET REV/repair` | Any account | Finds the smallest repair. Takes `classes` and `step_ft`, and no other name |
 | `PUT REV/routes/:route/classes/:class/approval` | Reviewer | Approves it. It's 409 if the route is impossible |
 | `DELETE REV/routes/:route/classes/:class/approval` | Reviewer | Withdraws the approval |
 | `GET REV/approvals` | Any account | Lists the approved routes, with their altitudes |
@@ -59,7 +79,8 @@ A list takes `limit`, up to 100, and has a `next` to pass as `after` if there's 
 
 ## What's proved
 These hold for every draft, route and class, whenever an answer is given. They're about the report,
-the list or the approval that a handler makes, in the names and numbers that the designer entered.
+the list, the repair or the approval that a handler makes, in the names and numbers that the designer
+entered.
 
 - **Every route is listed,** once and in order, and nothing else is. Every point is on some route. If
   a draft is refused for its points and legs, it has the flaw that was found, and one is only saved
@@ -72,20 +93,34 @@ the list or the approval that a handler makes, in the names and numbers that the
 - **The windows are exact.** No flight leaves them, and every altitude in one is on some flight.
 - **Other branches don't matter.** A route's verdict, altitudes, windows, clashes and relaxation are
   the same in any two drafts that agree on its own points, its legs and the class. Its number may not be.
+- **Hard limits change no verdict,** window or clash, nor a flyable route's altitudes.
 - **An impossible route has a clash.** Each clash quotes a floor and a ceiling on the route, is of the
   right kind, and has the fewest feet by which any descent misses the two. Every floor and ceiling that
   can't both be met are shown, with the worst first. That no pair is shown twice is only tested.
 - **The relaxation's changes make the route flyable** at its altitudes. Each loosens a different
-  restriction on the route, they add up to its total, and no changes that move fewer feet would do.
+  restriction on the route and keeps within its hard limit, they add up to its total, and no such
+  changes that move fewer feet would do.
+- **A report is only blocked if no changes within the hard limits would mend the route.** It then has
+  just the blocked clashes, in the order of its clashes, and there's at least one.
+- **A repair's draft has every route flyable for every chosen class.** It differs from the revision's
+  only by restrictions that are looser by whole steps, and within their hard limits. Its changes are
+  just those differences, in order, and add up to its total. It's `flyable` just when nothing has to move.
+- **No repair in those steps is smaller,** or as small and lowers the floors by fewer feet.
+- **A repair is only blocked if none exists.** Each clash that it shows is blocked, and has that
+  shortfall on its route for its class. Every blocked pair is there once, with its largest shortfall,
+  and they're in order.
 - **An approval is only saved with altitudes that fly the route** for that class. Its arrival, revision,
   route number and class are the URL's. Its points are those of that numbered route, in the draft that
   its transaction read for that arrival and revision. A flyable route isn't refused as impossible.
-- **A report or a search** is worked out from the draft that was read for the URL's arrival and revision.
+- **A report, a search or a repair** is worked out from the draft that was read for the URL's arrival and
+  revision. A repair is for the query's step, and for just the classes that it lists.
 - **Every write checks its caller's token again** in its own transaction, before it saves anything.
   That this check refuses a replaced token is only tested.
 
 The proofs stop at the SQL and at HTTP. They don't say that a statement reads or writes the right row,
 or that a request is parsed and a reply written correctly. Nor do they rule out a panic or a time limit.
+A repair starts from a library's pairing of floors with ceilings. What the proof needs of that pairing
+is checked on every call, and that the check never fails is only tested.
 
 ## What the database checks
 On every write, it refuses to change or delete a revision, to change an approval, or to store a token
@@ -96,8 +131,11 @@ route's number.
 ## What's only tested
 - The SQL: which revision is read, and which approval is saved, listed or withdrawn. The tests use
   four drafts that number their routes differently, and compare generated steps with a plain map.
-- That every flawed draft is refused, and the place that the refusal names.
-- Which of a flyable route's many lists of altitudes is given.
+- That every flawed draft or hard limit is refused, and the place that the refusal names.
+- That a repair's draft is accepted when it's saved, and that a bad step or query name is refused.
+- That a revision from before hard limits still opens, with its reports and its approval.
+- Which of a flyable route's many lists of altitudes is given, which of several equally small
+  relaxations, and which route and class a blocked pair names if several have its shortfall.
 - Paging through approvals, roles, tokens, the replies' JSON, retries and simultaneous requests.
-- The largest drafts, which test/largest.py sends the built server. Its slowest request takes about
-  0.4 s.
+- The largest drafts, which test/largest.py sends the built server. Its slowest request is a repair,
+  which takes about 1 s of one core, and has to take under 5 s.
