@@ -1,7 +1,11 @@
 # Notes
 
 ## Open questions
-None. The owner has settled the earlier ones, and their answers are among the other rules below.
+- Should a copy be made if the route and the class are still there, but the original's altitudes no
+  longer fly it? The ticket on copying only leaves out a route or a class that's missing, and says that
+  a copy keeps its altitudes. That would approve an impossible route, or altitudes that break a limit,
+  against rules 6 and 1. So for now it's listed in `not_copied`. If the route is still flyable, it could
+  get new altitudes instead, but the simulator's exercises were built on the old ones.
 
 ## Rules that must always hold
 1. A route that's called flyable comes with altitudes in whole feet that meet all of its restrictions
@@ -22,6 +26,8 @@ None. The owner has settled the earlier ones, and their answers are among the ot
 12. No smaller repair in those steps would do, and `blocked` is said only when none exists.
 13. No relaxation or repair moves a restriction past its hard limit.
 14. A hard limit changes no verdict, window, clash or approval, nor a flyable route's altitudes.
+15. Copying never changes or removes an approval, in either revision.
+16. Each of the earlier revision's approvals is accounted for just once in a copy's reply.
 
 ## Other rules
 - Designers enter points and the legs between them, and each way from a point that no leg reaches to
@@ -63,7 +69,14 @@ None. The owner has settled the earlier ones, and their answers are among the ot
 - An account has one role, and no role includes another, so an admin can't draft or approve.
 - An admin is shown each token that they issue, and is trusted not to act as someone else.
 - An approval stays with the revision that was reviewed. A new revision starts with none, even for the
-  routes that didn't change.
+  routes that didn't change, until a reviewer copies them from an earlier one.
+- A copy goes to the route with the same points in the same order, for the class of the same name. It
+  has the original's altitudes, and is only made if they fly that route in the new revision. Its
+  reviewer and its time are those of the copying.
+- A route and class that's already approved counts as `already_approved`, whether or not the original's
+  altitudes would fly it.
+- A copy to an unknown revision gets 404 whatever number `from` is, but a body that can't be read gets
+  400 first.
 - Any revision can be approved, even after a later one is saved. If a route is approved twice, the
   first approval stands. Any reviewer may withdraw it, which deletes it and leaves no record.
 - Nothing but this service writes to the database. Plain SQL could save a flyable route's points under
