@@ -27,6 +27,17 @@ pub spec fn flies(course: [Crossing], altitudes: [Altitude]) -> Bool {
     and every i in 0..course.size { course[i].floor <= altitudes[i] <= course[i].ceiling }
 }
 
+// Checks altitudes that came from somewhere else.
+pub fn allows(course: [Crossing], altitudes: [Altitude]) -> Bool {
+  if altitudes.size != course.size { return false }
+  for i, crossing in course {
+    if not (crossing.floor <= altitudes[i] <= crossing.ceiling) { return false }
+    if i > 0 and not (0 <= altitudes[i - 1] - altitudes[i] <= crossing.max_drop) { return false }
+  }
+
+  true
+}
+
 // ## Windows
 
 pub spec fn clears_floors(course: [Crossing], altitudes: [Altitude]) -> Bool {

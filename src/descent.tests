@@ -47,3 +47,10 @@ test "the windows have just the altitudes that some flight uses" (samples: List<
     }
   }
 }
+
+test "given altitudes are allowed only if there's one for each point, and no leg climbs" {
+  course = [Crossing {}, Crossing { max_drop: 100 }]
+  expect allows(course, [500, 500]) and allows(course, [500, 400])
+  expect not allows(course, [500, 501]) and not allows(course, [500, 399])
+  expect not allows(course, [500]) and not allows(course, [500, 500, 500])
+}
