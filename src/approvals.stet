@@ -1,13 +1,15 @@
-// Reviewers approve a route of one revision for one aircraft class.
+// Reviewers approve a route of one revision for one aircraft class, or copy earlier approvals.
 import error
 import json { Json }
 import sql { Row }
 import server/db { Page, Tx }
 import server/http { SignedIn }
 import server/owned
+import server/row_ids
 import server/verbs { Verbs }
 import ./access { Reviewer, User }
 import ./arrivals
+import ./copies { Flight, Pair }
 import ./descent { Altitude }
 import ./draft { Draft, Name, can_fly }
 import ./routes { Route }
@@ -22,6 +24,7 @@ pub fn add_routes(edit router: http.Router<User>) {
     "DELETE /arrivals/:arrival/revisions/:revision/routes/:route/classes/:class/approval",
     withdraw,
   )
+  router.change("POST /arrivals/:arrival/revisions/:revision/approvals/copy", copy_approvals)
 }
 
 data Approval is Json, Row {
@@ -40,8 +43,11 @@ fn list_approvals(
   paging: owned.Wanted<100>,
 ) -> Page<Approval> {
   _ = arrivals.find_revision(arrival, revision)
-  rows = access.approvals().where("arrival_id = {arrival} and revision = {revision}")
-  db.page<Approval>(rows, "route, class", paging.page())
+  db.page<Approval>(approvals_of(arrival, revision), "route, class", paging.page())
+}
+
+fn approvals_of(arrival: Int, revision: Int) -> sql.Rows<access.Approvals> {
+  access.approvals().where("arrival_id = {arrival} and revision = {revision}")
 }
 
 // What's being approved. `draft` is the revision's, and `points` are the route's.
@@ -74,6 +80,46 @@ fn approve(reviewer: Reviewer, edit tx: Tx, arrival: Int, revision: Int, route: 
 
   subject = Subject { arrival, revision, draft: saved, route, points, class }
   save(reviewer, edit tx, subject, plan.altitudes)
+}
+
+data Source is Json { from: Int }
+data Copied is Json { copied: Int, already_approved: Int, not_copied: List<Pair> }
+
+// A retry may be shown these classes' names, since the revision that has them is never deleted.
+Copied is row_ids.Searchable { skip not_copied }
+
+fn copy_approvals(
+  reviewer: Reviewer,
+  edit tx: Tx,
+  arrival: Int,
+  revision: Int,
+  source: Source,
+) -> Copied {
+  later = arrivals.find_revision_in(edit tx, arrival, revision).draft.value
+  if not (1 <= source.from < revision) {
+    fail error.with_field(error.bad_request("must be an earlier revision"), "from")
+  }
+
+  earlier = arrivals.find_revision_in(edit tx, arrival, source.from).draft.value
+  originals = tx.all<Flight>("""
+    select route, class, altitudes_ft from {approvals_of(arrival, source.from)}
+    order by route, class
+    """)
+  approved = tx.all<Pair>("select route, class from {approvals_of(arrival, revision)}")
+
+  plan = copies.plan(earlier, originals, later, Set.of(approved))
+  all = routes.of_saved(later)
+  for flight in plan.copies {
+    (route, class) = (flight.route, flight.class)
+    subject = Subject { arrival, revision, draft: later, route, points: all[route - 1], class }
+    save(reviewer, edit tx, subject, flight.altitudes_ft)
+  }
+
+  Copied {
+    copied: plan.copies.size,
+    already_approved: plan.already_approved,
+    not_copied: plan.not_copied,
+  }
 }
 
 // If the route is already approved, the first approval stands.

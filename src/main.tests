@@ -6,7 +6,7 @@ import tasks
 import server/db { Schema }
 import server/scenarios { Reply, TestClient, anonymous, as_user, kill, start, wait }
 import server/test_db
-import ./samples { harbor, harbor_within, with_field }
+import ./samples { harbor, harbor_one, harbor_within, with_field }
 import ./draft
 
 with scenarios
@@ -950,6 +950,179 @@ test "of two reviewers who withdraw one approval at once, just one does" {
   })
 }
 
+// ## Copying approvals
+
+fn copy_from(client: TestClient, from: Int, to: Int = 2, arrival: Int = 1) -> Reply {
+  client.post("/arrivals/{arrival}/revisions/{to}/approvals/copy", "\{\"from\": {from}}")
+}
+
+// The body of a copy's reply.
+fn counted(copied: Int, already_approved: Int, not_copied: Str = "[]") -> Text {
+  "\{\"copied\":{copied},\"already_approved\":{already_approved},\"not_copied\":{not_copied}}"
+}
+
+fn approvals_in(revision: Int) -> Reply {
+  admin().get("/arrivals/1/revisions/{revision}/approvals")
+}
+
+// Returns Dee, Ray and Sue, whose ids are 2 to 4. Revision 1 is the example, with these approvals
+// of Ray's.
+fn with_approved(pairs: [(Int, Str)]) -> (TestClient, TestClient, TestClient) {
+  (dee, ray) = (add_account("dee", :designer), add_account("ray", :reviewer))
+  expect add_arrival(dee, harbor_one()).status() == 201
+  for (route, class) in pairs { expect ray.put(approval(route, class), "").status() == 204 }
+  (dee, ray, add_account("sue", :reviewer))
+}
+
+// Every route and class of the example that's flyable.
+const seven: List<(Int, Str)> = [
+  (1, "turboprop"),
+  (2, "jet"),
+  (2, "turboprop"),
+  (3, "jet"),
+  (3, "turboprop"),
+  (4, "jet"),
+  (4, "turboprop"),
+]
+
+fn save_repair(designer: TestClient) {
+  expect revise(designer, 1, designer.get("{first}/repair").json_at("draft")).status() == 201
+}
+
+test "a copy has the original's altitudes, and the reviewer and the time of the copying" {
+  with_server(() => {
+    (dee, _, sue) = with_approved(seven)
+    save_repair(dee)
+    originals = approvals_in(1)
+    expect listed(approvals_in(2)) == ""
+
+    wait(1h)
+    began = Clock.now()
+    reply = copy_from(sue, 1)
+    expect reply.status() == 200 and reply.body == counted(7, 0)
+
+    copied = approvals_in(2)
+    expect json.decode<List<Listed>>(copied.json_at("items"))
+      == json.decode<List<Listed>>(originals.json_at("items"))
+        .map(original => Listed { ..original, reviewer_id: 4 })
+    for i in 0..7 {
+      expect began <= json.decode<Moment>(copied.json_at("items.{i}.approved_at")) <= Clock.now()
+    }
+
+    expect listed(copied).starts_with("1 turboprop, 2 jet")
+    expect copied.json_at("items.0.altitudes_ft") == "[15000,10000,4000]"
+    expect sue.get("/arrivals/1/revisions/2/routes/1/classes/turboprop").json_at("altitudes_ft")
+      == "[15000,10500,4500]"
+    expect approvals_in(1).body == originals.body
+  })
+}
+
+test "copying again changes nothing, and a copy is withdrawn like any other approval" {
+  with_server(() => {
+    (dee, ray, sue) = with_approved(seven)
+    save_repair(dee)
+    expect copy_from(sue, 1).body == counted(7, 0)
+    (originals, copied) = (approvals_in(1).body, approvals_in(2).body)
+
+    wait(1h)
+    expect copy_from(ray, 1).body == counted(0, 7) and approvals_in(2).body == copied
+    expect ray.delete(approval(4, "jet", revision: 2)).status() == 204
+    expect approvals_in(1).body == originals
+    expect copy_from(ray, 1).body == counted(1, 6)
+  })
+}
+
+test "an approval that was there before the copying stands" {
+  with_server(() => {
+    (dee, ray, sue) = with_approved(seven)
+    save_repair(dee)
+    expect ray.put(approval(1, "turboprop", revision: 2), "").status() == 204
+    expect copy_from(sue, 1).body == counted(6, 1)
+    expect approvals_in(2).int_at("items.0.reviewer_id") == 3
+    expect approvals_in(2).json_at("items.0.altitudes_ft") == "[15000,10500,4500]"
+  })
+}
+
+test "a copy has its route's number in the new revision" {
+  with_server(() => {
+    (dee, _, sue) = with_approved([(3, "jet")])
+    east: Str = `"EAST": {"legs_to": {"MERGE": {"distance_nm": 10}}}, "NORTH":`
+    expect revise(dee, 1, harbor_one().replace(`"NORTH":`, east)).status() == 201
+    expect copy_from(sue, 1).body == counted(1, 0)
+
+    copied = approvals_in(2)
+    expect listed(copied) == "5 jet"
+    expect copied.json_at("items.0.points") == `["WEST","MERGE","RW09"]`
+    expect copied.json_at("items.0.altitudes_ft") == "[12000,8500,4000]"
+  })
+}
+
+test "approvals whose route or class is gone are listed in order, and the others are copied" {
+  with_server(() => {
+    (dee, _, sue) = with_approved([(3, "turboprop"), (3, "jet"), (2, "jet")])
+    var smaller = json.decode<draft.Draft>(harbor_one())
+    _ = smaller.points["MERGE"].legs_to.swap_remove("RW27")
+    _ = smaller.points.swap_remove("RW27")
+    _ = smaller.classes.swap_remove("turboprop")
+    expect revise(dee, 1, json.encode(smaller)).status() == 201
+
+    expect copy_from(sue, 1).body
+      == counted(1, 0, `[{"route":2,"class":"jet"},{"route":3,"class":"turboprop"}]`)
+    expect listed(approvals_in(2)) == "2 jet"
+    expect approvals_in(2).json_at("items.0.points") == `["WEST","MERGE","RW09"]`
+  })
+}
+
+test "a copy never approves an impossible route, or altitudes that break a limit" {
+  with_server(() => {
+    (dee, ray, sue) = with_approved(seven)
+
+    // From 18,000 feet, route 2 is impossible for a jet. A turboprop needs other altitudes.
+    expect revise(dee, 1, harbor_one().replace("15000", "18000")).status() == 201
+    expect ray.put(approval(2, "jet", revision: 2), "").status() == 409
+    expect ray.put(approval(1, "turboprop", revision: 2), "").status() == 204
+
+    expect copy_from(sue, 1).body
+      == counted(4, 1, `[{"route":2,"class":"jet"},{"route":2,"class":"turboprop"}]`)
+    expect listed(approvals_in(2)) == "1 turboprop, 3 jet, 3 turboprop, 4 jet, 4 turboprop"
+    expect ray.put(approval(2, "turboprop", revision: 2), "").status() == 204
+  })
+}
+
+test "approvals come from just the revision that's named, and go to just the URL's" {
+  with_server(() => {
+    (dee, _, sue) = with_approved([(2, "jet")])
+    for based_on in 1..=2 { expect revise(dee, based_on, harbor_one()).status() == 201 }
+    expect copy_from(sue, 2, to: 3).body == counted(0, 0)
+    expect copy_from(sue, 1, to: 3).body == counted(1, 0)
+    expect listed(approvals_in(2)) == "" and listed(approvals_in(3)) == "2 jet"
+  })
+}
+
+test "a copy is refused unless a reviewer names an earlier revision, and then copies nothing" {
+  with_server(() => {
+    (dee, ray, _) = with_approved([(2, "jet")])
+    for based_on in 1..=2 { expect revise(dee, based_on, harbor_one()).status() == 201 }
+    rows_before = test_db.read_rows()
+
+    for body in [`{}`, `{"from": null}`, `{"from": "1"}`, `{"from": 1.5}`] {
+      expect ray.post("/arrivals/1/revisions/2/approvals/copy", body).status() == 400
+    }
+
+    for from in [-1, 0, 2, 3, 4] {
+      refused = copy_from(ray, from)
+      expect refused.status() == 400 and refused.text_at("field") == "from"
+    }
+
+    expect copy_from(dee, 1).status() == 403 and copy_from(admin(), 1).status() == 403
+    expect copy_from(anonymous(), 1).status() == 401
+    expect copy_from(ray, 1, to: 1).status() == 400
+    expect copy_from(ray, 1, to: 4).status() == 404 and copy_from(ray, 4, to: 4).status() == 404
+    expect copy_from(ray, 1, arrival: 2).status() == 404
+    expect test_db.read_rows() == rows_before and listed(approvals_in(2)) == ""
+  })
+}
+
 // ## Access
 
 test "no write saves anything once its token has been replaced" {
@@ -958,13 +1131,16 @@ test "no write saves anything once its token has been replaced" {
     (Role.admin, "POST", "/accounts/3/token", `{}`),
     (Role.admin, "POST", "/accounts/4/token", `{}`),
     (Role.designer, "POST", "/arrivals", `{"name": "Harbor Two", "draft": DRAFT}`),
-    (Role.designer, "POST", "/arrivals/1/revisions", `{"based_on": 1, "draft": DRAFT}`),
+    (Role.designer, "POST", "/arrivals/1/revisions", `{"based_on": 2, "draft": DRAFT}`),
     (Role.reviewer, "PUT", "/arrivals/1/revisions/1/routes/3/classes/jet/approval", `{}`),
     (Role.reviewer, "DELETE", "/arrivals/1/revisions/1/routes/2/classes/jet/approval", `{}`),
+    (Role.reviewer, "POST", "/arrivals/1/revisions/2/approvals/copy", `{"from": 1}`),
   )
 
   with_server(() => {
-    expect with_harbor().put(approval(2, "jet"), "").status() == 204
+    dee = add_account("dee", :designer)
+    expect add_arrival(dee, harbor).status() == 201 and revise(dee, 1, harbor).status() == 201
+    expect add_account("ray", :reviewer).put(approval(2, "jet"), "").status() == 204
     slow = add_account("eve", role).with_slow_body(1s)
     (reply, rows_before) = tasks.all(
       () => slow.call(method, path, body.replace("DRAFT", harbor)),

@@ -18,6 +18,11 @@ pub const harbor: Str = """
   }
   """
 
+// The draft in examples/harbor.json, where a turboprop has a limit of its own on the leg to RW27.
+pub fn harbor_one() -> Text {
+  harbor.replace(`25}`, `25, "max_descent_ft_per_nm": {"turboprop": 350}}`)
+}
+
 // Harbor with a hard limit on NORTH's floor and on RW09's ceiling, which are the two that clash.
 pub fn harbor_within(north: Int?, rw09: Int?) -> Text {
   var text = copy harbor
