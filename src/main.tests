@@ -899,11 +899,56 @@ test "withdrawing the approvals on one page moves nothing off the next" {
   })
 }
 
+// Copies an arrival's approvals from revision 1 to 2, on the server and in the map. Both revisions
+// have the routes from NORTH, with the same limits, and only the first has those from WEST.
+fn expect_copy(reviewer: TestClient, id: Int, arrival: OneOrTwo, edit approved: Map<Place, Int>) {
+  var copied = 0, already_approved = 0, not_copied = List<Text>()
+  for place in all_places() {
+    if place.arrival != arrival or place.revision != 1 or not approved.has(place) { continue }
+    same = all_places().filter(other => {
+      (other.arrival, other.revision, other.class) == (arrival, 2, place.class)
+        and other.points() == place.points()
+    })
+
+    match same.first() {
+      none => not_copied.push("\{\"route\":{place.route},\"class\":\"{place.class.name}\"}")
+      some(target) if approved.has(target) => already_approved += 1
+      some(target) => {
+        approved[target] = id
+        copied += 1
+      }
+    }
+  }
+
+  expect copy_from(reviewer, 1, arrival: arrival).body
+    == counted(copied, already_approved, "[{not_copied.join(",")}]")
+}
+
+test "a copy neither reads nor adds to another arrival's approvals" {
+  with_server(() => {
+    save_four_drafts()
+    (ray, roz) = (add_account("ray", :reviewer), add_account("roz", :reviewer))
+    var approved = approve_everything(ray, 3)
+    for (arrival, revision, route) in [(1, 1, 1), (1, 2, 3), (1, 2, 4), (2, 1, 3), (2, 2, 3)] {
+      place = Place { arrival, revision, route, class: :turboprop }
+      expect ray.delete(place.url()).status() == 204
+      _ = approved.swap_remove(place)
+    }
+
+    for arrival in 1..=2 {
+      expect_copy(roz, 4, arrival, edit approved)
+      expect_approvals(ray, approved)
+    }
+
+    expect approved.values().count(id => id == 4) == 2
+  })
+}
+
 // A step is about the place of the last `go`, so that many steps meet at one place.
-type Step = go(Place) | approve(OneOrTwo) | withdraw(OneOrTwo) | restart
+type Step = go(Place) | approve(OneOrTwo) | withdraw(OneOrTwo) | copy_all(OneOrTwo) | restart
 type Steps = List<Step> where it.size <= 16
 
-test "the approvals agree with a plain map, whoever approves and withdraws" (steps: Steps) {
+test "the approvals agree with a plain map, whoever approves, copies and withdraws" (steps: Steps) {
   set_time_limit(120s)
   with_server(() => {
     save_four_drafts()
@@ -923,6 +968,7 @@ test "the approvals agree with a plain map, whoever approves and withdraws" (ste
           status = if approved.swap_remove(place) is none { 404 } else { 204 }
           expect reviewers[who - 1].delete(place.url()).status() == status
         }
+        :copy_all(who) => expect_copy(reviewers[who - 1], who + 2, place.arrival, edit approved)
         :restart => {
           kill()
           start([])
@@ -1120,6 +1166,50 @@ test "a copy is refused unless a reviewer names an earlier revision, and then co
     expect copy_from(ray, 1, to: 4).status() == 404 and copy_from(ray, 4, to: 4).status() == 404
     expect copy_from(ray, 1, arrival: 2).status() == 404
     expect test_db.read_rows() == rows_before and listed(approvals_in(2)) == ""
+  })
+}
+
+test "of two reviewers who copy at once, one adds the approvals and the other finds them there" {
+  with_server(() => {
+    (dee, ray, sue) = with_approved([(2, "jet"), (3, "jet")])
+    save_repair(dee)
+    reviewers = [ray, sue]
+    replies = simulate(only: [], () => tasks.map_index(2, i => copy_from(reviewers[i], 1).body))
+
+    expect replies.sorted() == [counted(0, 2), counted(2, 0)]
+    winner = if replies[0] == counted(2, 0) { 3 } else { 4 }
+    expect json.decode<List<Listed>>(approvals_in(2).json_at("items")).map(item => item.reviewer_id)
+      == [winner, winner]
+  })
+}
+
+test "a copy that races an approval and a withdrawal counts just what it added" {
+  with_server(() => {
+    (dee, ray, sue) = with_approved([(1, "turboprop"), (2, "jet")])
+    save_repair(dee)
+    replies = simulate(only: [], () => tasks.map_index(3, i => match i {
+      0 => copy_from(sue, 1)
+      1 => ray.put(approval(1, "turboprop", revision: 2), "")
+      else => ray.delete(approval(2, "jet"))
+    }))
+
+    expect replies.map(reply => reply.status()) == [200, 204, 204]
+    found = json.decode<List<Listed>>(approvals_in(2).json_at("items"))
+    by_sue = found.count(item => item.reviewer_id == 4)
+    expect replies[0].body == counted(by_sue, found.size - by_sue)
+    expect found[0].altitudes_ft[1] == if found[0].reviewer_id == 4 { 10_000 } else { 10_500 }
+    expect listed(approvals_in(1)) == "1 turboprop"
+  })
+}
+
+test "a retry of a copy gets the first reply, even if that was lost" {
+  with_server(() => {
+    (dee, _, sue) = with_approved([(2, "jet"), (3, "jet")])
+    expect revise(dee, 1, harbor_one().replace("WEST", "EAST")).status() == 201
+    keyed = sue.with_header("idempotency-key", "k")
+    _ = simulate(only: [:lost_reply], () => copy_from(keyed, 1))
+    expect copy_from(keyed, 1).body == counted(1, 0, `[{"route":3,"class":"jet"}]`)
+    expect listed(approvals_in(2)) == "4 jet"
   })
 }
 
