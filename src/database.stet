@@ -69,6 +69,7 @@ pub Migrations is db.Schema {
           check (id <> 1 or token_hash is null)
         """,
     ),
+    db.step("check_new_approvals_together", check_new_approvals_together).ignorable(),
   ]
 }
 
@@ -76,6 +77,77 @@ pub Migrations is db.Schema {
 // draft: its points run from an entry to an exit, and its altitudes fly them. With db_rules, a
 // revision's approvals would have to take turns. This needs no lock, since a revision never
 // changes.
+//
+// A copy may add 20,000 approvals, so a statement reads each draft once, and looks up each leg once
+// for each class, with the extremes of all the altitudes that were given for it.
+const check_new_approvals_together: Sql = """
+  create function check_approvals() returns trigger language plpgsql as $$
+  declare
+    target record;
+    body jsonb;
+    is_valid boolean;
+  begin
+    -- Both arrays are plain lists of one size, with no nulls.
+    is_valid := not exists (
+      select from added where (
+        cardinality(points) >= 2
+        and array_dims(points) = format('[1:%s]', cardinality(points))
+        and array_dims(altitudes_ft) = array_dims(points)
+        and num_nulls(variadic points) + num_nulls(variadic altitudes_ft) = 0
+        and exists (select from account where id = reviewer_id and role = 'reviewer')
+      ) is not true);
+
+    for target in
+      select arrival_id, revision, array_agg(entry) as entries
+      from (select distinct arrival_id, revision, points[1] as entry from added) as starts
+      group by arrival_id, revision
+    loop
+      body := (
+        select draft::jsonb from revision
+        where arrival_id = target.arrival_id and number = target.revision);
+
+      is_valid := is_valid and not exists (
+        select from jsonb_each(body -> 'points') as other
+        where other.value -> 'legs_to' ?| target.entries);
+
+      is_valid := is_valid and not exists (
+        with flown as materialized (
+          select class, here, next, min(ft) as lowest, max(ft) as highest,
+            min(ft - next_ft) as least_drop, max(ft - next_ft) as most_drop
+          from (
+            select class, unnest(points) as here, unnest(points[2:]) as next,
+              unnest(altitudes_ft) as ft, unnest(altitudes_ft[2:]) as next_ft
+            from added where arrival_id = target.arrival_id and revision = target.revision
+          ) as crossing
+          group by class, here, next)
+        select from flown where (
+          lowest >= coalesce((body #>> array['points', here, 'lowest_ft'])::bigint, -2000)
+          and highest <= coalesce((body #>> array['points', here, 'highest_ft'])::bigint, 100000)
+          and case
+            when next is null then coalesce(body #> array['points', here, 'legs_to'], '\{}') = '\{}'
+            else least_drop >= 0 and most_drop
+              <= (body #>> array['points', here, 'legs_to', next, 'distance_nm'])::numeric
+                * coalesce(
+                  body #>> array['points', here, 'legs_to', next, 'max_descent_ft_per_nm', class],
+                  body #>> array['classes', class, 'max_descent_ft_per_nm'])::numeric
+          end
+        -- It's null if the draft has no such leg or class.
+        ) is not true);
+    end loop;
+
+    if not is_valid then
+      raise 'an approval needs a reviewer, a whole route and altitudes that fly it';
+    end if;
+
+    return null;
+  end $$;
+  create trigger check_approvals after insert on approval referencing new table as added
+    for each statement execute function check_approvals();
+  drop trigger check_approval on approval;
+  drop function check_approval()
+  """
+
+// The first form of that check, which read the whole draft again for each row.
 const check_new_approvals: Sql = """
   create function check_approval() returns trigger language plpgsql as $$
   declare

@@ -722,6 +722,58 @@ test "the database refuses an approval whose altitudes don't fly a whole route o
   })
 }
 
+// Adds three approvals by one statement. The first two are good ones, for revisions 1 and 2.
+fn can_insert_among_others(
+  points: Str,
+  altitudes: Str,
+  revision: Int = 1,
+  class: Str = "jet",
+  reviewer: Int = 3,
+) -> Bool {
+  not is_refused("""
+    insert into approval (arrival_id, revision, route, class, points, altitudes_ft, reviewer_id)
+    select 1, revision, (select count(*) from approval) + place, class, points, altitudes, reviewer
+    from (values
+      (1, 1, 'jet', array['WEST', 'MERGE', 'RW09'], array[10000, 7000, 3500]::bigint[], 3),
+      (2, 2, 'jet', array['WEST', 'MERGE', 'RW09'], array[10000, 7000, 3500]::bigint[], 3),
+      (3, {revision}::bigint, {class}::text, {points}::text::text[],
+        {altitudes}::text::bigint[], {reviewer}::bigint)
+    ) as added (place, revision, class, points, altitudes, reviewer)
+    """)
+}
+
+test "the database refuses one bad approval among good ones" {
+  with_server(() => {
+    _ = with_harbor()
+    expect revise(add_account("don", :designer), 1, harbor.replace("12000", "11000")).status()
+      == 201
+
+    (west, good) = (`{WEST,MERGE,RW09}`, `{12000,8500,4000}`)
+    expect can_insert_among_others(west, good)
+    expect not can_insert_among_others(west, good, revision: 2)
+    expect not can_insert_among_others(west, good, class: "glider")
+    expect not can_insert_among_others(west, good, reviewer: 2)
+    for (points, altitudes) in [
+      (west, `{12001,8500,4000}`),
+      (west, `{8999,7000,4000}`),
+      (west, `{12000,8249,4000}`),
+      (west, `{9000,4000,4000}`),
+      (`{WEST,MERGE,RW27}`, `{9000,9001,4000}`),
+      (`{MERGE,RW09}`, `{7000,3500}`),
+      (`{WEST,MERGE}`, `{10000,7000}`),
+      (`{WEST,MERGE,RW09,NULL}`, `{10000,7000,3500,3500}`),
+      (west, `{10000,NULL,3500}`),
+      (west, `{10000,7000}`),
+      (west, `[2:4]={10000,7000,3500}`),
+      (west, `{{10000,7000,3500}}`),
+    ] {
+      expect not can_insert_among_others(points, altitudes)
+    }
+
+    expect listed(approvals_in(1)) == "1 jet, 3 jet" and listed(approvals_in(2)) == "2 jet"
+  })
+}
+
 test "the database refuses an approval in the name of an admin or a designer" {
   with_server(() => {
     _ = with_harbor()
@@ -1166,6 +1218,14 @@ test "a copy is refused unless a reviewer names an earlier revision, and then co
     expect copy_from(ray, 1, to: 4).status() == 404 and copy_from(ray, 4, to: 4).status() == 404
     expect copy_from(ray, 1, arrival: 2).status() == 404
     expect test_db.read_rows() == rows_before and listed(approvals_in(2)) == ""
+  })
+}
+
+test "an approval that the last release saved can be copied after an upgrade" {
+  test_db.run(main, database.Migrations.steps[..10], inserts: rows_from_before_hard_limits, () => {
+    save_repair(add_account("don", :designer))
+    expect copy_from(add_account("sue", :reviewer), 1).body == counted(1, 0)
+    expect approvals_in(2).json_at("items.0.altitudes_ft") == "[15000,10000,4000]"
   })
 }
 
