@@ -24,7 +24,12 @@ pub fn add_routes(edit router: http.Router<User>) {
     "DELETE /arrivals/:arrival/revisions/:revision/routes/:route/classes/:class/approval",
     withdraw,
   )
-  router.change("POST /arrivals/:arrival/revisions/:revision/approvals/copy", copy_approvals)
+
+  // This may copy an approval of every route for every class. On the largest draft that takes 7 s,
+  // nearly all in the database, and it starts again if it conflicts with another reviewer's write.
+  router.with(http.Options { cpu: 5s, time_limit: 2m }, group => {
+    group.change("POST /arrivals/:arrival/revisions/:revision/approvals/copy", copy_approvals)
+  })
 }
 
 data Approval is Json, Row {
@@ -50,17 +55,21 @@ fn approvals_of(arrival: Int, revision: Int) -> sql.Rows<access.Approvals> {
   access.approvals().where("arrival_id = {arrival} and revision = {revision}")
 }
 
-// What's being approved. `draft` is the revision's, and `points` are the route's.
-data Subject { arrival: Int, revision: Int, draft: Draft, route: Int, points: Route, class: Name }
+// The revision whose routes are being approved, with its draft.
+data Subject { arrival: Int, revision: Int, draft: Draft }
+
+// A route, with its points, and the altitudes at which it's being approved for a class.
+data Judged { route: Int, points: [Name], class: Name, altitudes: [Altitude] }
 
 fn approve(reviewer: Reviewer, edit tx: Tx, arrival: Int, revision: Int, route: Int, class: Name) {
   // What's saved is what the URL names.
-  claim before save(by, _, subject, _) {
+  claim before save(by, _, subject, judged) {
     by.id == reviewer.id
       and subject.arrival == arrival
       and subject.revision == revision
-      and subject.route == route
-      and subject.class == class
+      and judged.size == 1
+      and judged[0].route == route
+      and judged[0].class == class
   }
 
   claim if succeeds { save returned _ }
@@ -78,8 +87,8 @@ fn approve(reviewer: Reviewer, edit tx: Tx, arrival: Int, revision: Int, route: 
   plan = descent.plan(saved.course(points, class))
     else fail error.conflict("this class can't fly this route", code: "impossible_route")
 
-  subject = Subject { arrival, revision, draft: saved, route, points, class }
-  save(reviewer, edit tx, subject, plan.altitudes)
+  judged = Judged { route, points, class, altitudes: plan.altitudes }
+  save(reviewer, edit tx, Subject { arrival, revision, draft: saved }, [judged])
 }
 
 data Source is Json { from: Int }
@@ -109,12 +118,14 @@ fn copy_approvals(
 
   plan = copies.plan(earlier, originals, later, Set.of(approved))
   all = routes.of_saved(later)
-  for flight in plan.copies {
-    (route, class) = (flight.route, flight.class)
-    subject = Subject { arrival, revision, draft: later, route, points: all[route - 1], class }
-    save(reviewer, edit tx, subject, flight.altitudes_ft)
-  }
+  judged = plan.copies.map(flight => Judged {
+    route: flight.route,
+    points: all[flight.route - 1],
+    class: flight.class,
+    altitudes: flight.altitudes_ft,
+  })
 
+  save(reviewer, edit tx, Subject { arrival, revision, draft: later }, judged)
   Copied {
     copied: plan.copies.size,
     already_approved: plan.already_approved,
@@ -122,21 +133,45 @@ fn copy_approvals(
   }
 }
 
-// If the route is already approved, the first approval stands.
-fn save(reviewer: Reviewer, edit tx: Tx, subject: Subject, altitudes: List<Altitude>) {
-  proved require routes.find(subject.draft, subject.route, subject.class) == subject.points
+data NewApproval is Row {
+  arrival_id: Int,
+  revision: Int,
+  route: Int,
+  class: Name,
+  points: Route,
+  altitudes_ft: List<Altitude>,
+  reviewer_id: Int,
+}
+
+// If a route is already approved, the first approval stands.
+fn save(reviewer: Reviewer, edit tx: Tx, subject: Subject, judged: [Judged]) {
+  proved require every one in judged {
+    routes.find(subject.draft, one.route, one.class) is some(points) and points == one.points
+  }
 
   // An impossible route has no such altitudes, so it can't get here.
-  proved require can_fly(subject.draft, subject.points, subject.class, altitudes)
+  proved require every one in judged {
+    can_fly(subject.draft, one.points, one.class, one.altitudes)
+  }
 
-  tx.execute("""
-    insert into {access.approvals_to_edit(reviewer)}
-      (arrival_id, revision, route, class, points, altitudes_ft, reviewer_id)
-    values (
-      {subject.arrival}, {subject.revision}, {subject.route}, {subject.class},
-      {subject.points}::text[], {altitudes}::bigint[], {reviewer.id})
-    on conflict (arrival_id, revision, route, class) do nothing
-    """)
+  // Each row has its own copy of the points, so 20,000 at once wouldn't fit in a request's memory.
+  for batch in judged.chunks(1_000) {
+    rows = batch.map(one => NewApproval {
+      arrival_id: subject.arrival,
+      revision: subject.revision,
+      route: one.route,
+      class: one.class,
+      points: one.points,
+      altitudes_ft: one.altitudes,
+      reviewer_id: reviewer.id,
+    })
+
+    _ = tx.insert_all(
+      access.approvals_to_edit(reviewer),
+      rows,
+      on_conflict: "(arrival_id, revision, route, class) do nothing",
+    )
+  }
 }
 
 // Any reviewer may withdraw an approval. It's 404 if there's none.

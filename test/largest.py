@@ -78,6 +78,56 @@ def repair_of(token, revision, query=""):
     return repair
 
 
+def sql(statement):
+    psql = ["psql", "-XAtq", "-v", "ON_ERROR_STOP=1", os.environ["DATABASE_URL"]]
+    return subprocess.run(psql, input=statement, stdout=subprocess.PIPE, text=True, check=True).stdout
+
+
+def approve_everything(token, arrival):
+    """Approves revision 1's routes for every class, each at a level of its own. That's done in SQL,
+    since 20,000 requests would take minutes."""
+    path = f"/arrivals/{arrival}/revisions/1/routes?class={CLASSES[0]}"
+    pages = [call(token, "GET", f"{path}&after={at}")["items"] for at in range(0, 1_000, 100)]
+    routes = [f"({item['route']}, array{item['points']})" for page in pages for item in page]
+    statements = [f"create temp table routes (route, points) as values {', '.join(routes)}"]
+    for place, name in enumerate(CLASSES):
+        statements.append(f"""
+            insert into approval (arrival_id, revision, route, class, points, altitudes_ft, reviewer_id)
+            select {arrival}, 1, route, '{name}', points,
+              array_fill(20 * route + {place}, array[cardinality(points)]),
+              (select id from account where role = 'reviewer')
+            from routes
+            """)
+    sql(";".join(statements))
+
+
+def check_copying(designer, reviewer):
+    """The most approvals, on the longest routes."""
+    draft = longest_routes(lambda _: {})
+    arrival = call(designer, "POST", "/arrivals", {"name": "Copied", "draft": draft}, 201)["arrival"]
+    approve_everything(reviewer, arrival)
+
+    def copy_to(revision):
+        path = f"/arrivals/{arrival}/revisions/{revision}/approvals/copy"
+        return call(reviewer, "POST", path, {"from": 1})
+
+    call(designer, "POST", f"/arrivals/{arrival}/revisions", {"based_on": 1, "draft": draft}, 201)
+    assert copy_to(2) == {"copied": 20_000, "already_approved": 0, "not_copied": []}
+    assert copy_to(2) == {"copied": 0, "already_approved": 20_000, "not_copied": []}
+    matching = sql(f"""
+        select count(*) from approval original join approval copy using (arrival_id, route, class)
+        where arrival_id = {arrival} and original.revision = 1 and copy.revision = 2
+          and (original.points, original.altitudes_ft) = (copy.points, copy.altitudes_ft)
+        """)
+    assert int(matching) == 20_000
+
+    # The longest reply, since every approval is too high at its last point.
+    draft["points"][NAMES[-1]]["highest_ft"] = 0
+    call(designer, "POST", f"/arrivals/{arrival}/revisions", {"based_on": 2, "draft": draft}, 201)
+    pairs = [{"route": route, "class": name} for route in range(1, 1_001) for name in CLASSES]
+    assert copy_to(3) == {"copied": 0, "already_approved": 0, "not_copied": pairs}
+
+
 def check():
     designer, reviewer = (
         call(ADMIN, "POST", "/accounts", {"name": role, "role": role}, 201)["token"]
@@ -162,6 +212,8 @@ def check():
     with ThreadPoolExecutor(4) as pool:
         replies = pool.map(lambda _: call(reviewer, "GET", f"{revision}/repair"), range(4))
         assert all(reply["blocked"] == blocked for reply in replies)
+
+    check_copying(designer, reviewer)
 
     # One past each limit is refused.
     too_long = draft_of([[name] for name in NAMES + ["EXTRA"]], lambda _: {})
