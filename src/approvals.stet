@@ -104,6 +104,45 @@ fn copy_approvals(
   revision: Int,
   source: Source,
 ) -> Copied {
+  // All that it can do to approvals is add some, for the caller, to the revision that the URL
+  // names.
+  claim never uses access.approvals_to_edit except [save]
+  claim before save(by, _, subject, _) {
+    by.id == reviewer.id
+      and subject.arrival == arrival
+      and subject.revision == revision
+      and 1 <= source.from < revision
+  }
+
+  // The plan is made from this arrival's two drafts, and is what's saved and what's replied.
+  claim before copies.plan(from, _, to, _) {
+    (any arrivals.find_revision_in(_, in_arrival, number) returned found {
+      in_arrival == arrival and number == source.from and identical(found.draft.value, from)
+    })
+      and any arrivals.find_revision_in(_, in_arrival, number) returned found {
+        in_arrival == arrival and number == revision and identical(found.draft.value, to)
+      }
+  }
+
+  claim before save(_, _, _, saving) {
+    any copies.plan(_, _, _, _) returned planned {
+      saving.size == planned.copies.size and every i, made in planned.copies {
+        saving[i].route == made.route
+          and saving[i].class == made.class
+          and saving[i].altitudes == made.altitudes_ft
+      }
+    }
+  }
+
+  claim if succeeds { save returned _ }
+  claim if succeeds {
+    any copies.plan(_, _, _, _) returned planned {
+      result.copied == planned.copies.size
+        and result.already_approved == planned.already_approved
+        and result.not_copied == planned.not_copied
+    }
+  }
+
   later = arrivals.find_revision_in(edit tx, arrival, revision).draft.value
   if not (1 <= source.from < revision) {
     fail error.with_field(error.bad_request("must be an earlier revision"), "from")

@@ -29,6 +29,8 @@ pub spec fn flies(course: [Crossing], altitudes: [Altitude]) -> Bool {
 
 // Checks altitudes that came from somewhere else.
 pub fn allows(course: [Crossing], altitudes: [Altitude]) -> Bool {
+  claim result == flies(course, altitudes)
+
   if altitudes.size != course.size { return false }
   for i, crossing in course {
     if not (crossing.floor <= altitudes[i] <= crossing.ceiling) { return false }
