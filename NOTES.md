@@ -77,6 +77,8 @@
   altitudes would fly it.
 - A copy to an unknown revision gets 404 whatever number `from` is, but a body that can't be read gets
   400 first.
+- A retry of a copy under the same `idempotency-key` gets the first reply, or 409 `already_done` if that
+  was over 1 MiB, which takes some 18,000 approvals in `not_copied`.
 - Any revision can be approved, even after a later one is saved. If a route is approved twice, the
   first approval stands. Any reviewer may withdraw it, which deletes it and leaves no record.
 - Nothing but this service writes to the database. Plain SQL could save a flyable route's points under

@@ -55,6 +55,19 @@ by default. It saves nothing, and has one of three verdicts:
 | `flyable` | The same, with a total of 0 and no changes |
 | `blocked` | Only `blocked`, which has each blocked pair's worst clash, with its `route` and `class` |
 
+## Copying approvals
+A new revision starts with no approvals. To bring over those of an earlier one, a reviewer sends:
+
+    api $RAY /arrivals/1/revisions/2/approvals/copy --json '{"from": 1}'
+
+    {"copied": 1, "already_approved": 0, "not_copied": [{"route": 2, "class": "jet"}]}
+
+Each approval goes to the route with the same points in the same order, under its new number, for the
+class of the same name. It keeps its altitudes, and has the caller as its reviewer. An approval that's
+there already stands. One isn't copied if its route or its class is gone, **or if its altitudes no
+longer fly the route.** `not_copied` has those by their earlier numbers. If such a route is still
+flyable, a reviewer can approve it afresh, at new altitudes.
+
 ## The API
 examples/harbor.json shows every field of a draft but the hard limits. Below, REV is
 `/arrivals/:id/revisions/:number`. A list takes `limit`, up to 100, and has a `next` to pass as
@@ -74,13 +87,14 @@ examples/harbor.json shows every field of a draft but the hard limits. Below, RE
 | `GET REV/repair` | Any account | Finds the smallest repair. Takes `classes` and `step_ft`, and no other name |
 | `PUT REV/routes/:route/classes/:class/approval` | Reviewer | Approves it. It's 409 if the route is impossible |
 | `DELETE REV/routes/:route/classes/:class/approval` | Reviewer | Withdraws the approval |
+| `POST REV/approvals/copy` | Reviewer | Copies the approvals `from` an earlier revision. It's 400 for any other number |
 | `GET REV/approvals` | Any account | Lists the approved routes, with their altitudes |
 | `GET /healthz` | Anyone | Says whether the server is up. It doesn't check the database |
 
 ## What's proved
 These hold for every draft, route and class, whenever an answer is given. They're about the report,
-the list, the repair or the approval that a handler makes, in the names and numbers that the designer
-entered.
+the list, the repair, the approval or the copy that a handler makes, in the names and numbers that the
+designer entered.
 
 - **Every route is listed,** once and in order, and nothing else is. Every point is on some route. If
   a draft is refused for its points and legs, it has the flaw that was found, and one is only saved
@@ -109,9 +123,16 @@ entered.
 - **A repair is only blocked if none exists.** Each clash that it shows is blocked, and has that
   shortfall on its route for its class. Every blocked pair is there once, with its largest shortfall,
   and they're in order.
-- **An approval is only saved with altitudes that fly the route** for that class. Its arrival, revision,
-  route number and class are the URL's. Its points are those of that numbered route, in the draft that
-  its transaction read for that arrival and revision. A flyable route isn't refused as impossible.
+- **An approval is only saved with altitudes that fly the route** for that class, even if it's a copy.
+  Its arrival and revision are the URL's, and so are its route number and class, unless it's a copy. Its
+  points are those of that numbered route, in the draft that its transaction read for that arrival and
+  revision. A flyable route isn't refused as impossible.
+- **A copy's reply accounts for each approval that it read just once.** It's `already_approved` if the
+  route with its points was read as approved for its class. If not, it's copied to that route with its
+  own class and altitudes, so long as they fly it. The rest are `not_copied`, in the order they were
+  read. No other approval is saved, and `from` is an earlier revision of the URL's arrival.
+- **Copying only writes approvals by the statement that adds them,** and never for a route and class
+  that it read as approved. That this statement changes and removes nothing is only tested.
 - **A report, a search or a repair** is worked out from the draft that was read for the URL's arrival and
   revision. A repair is for the query's step, and for just the classes that it lists.
 - **Every write checks its caller's token again** in its own transaction, before it saves anything.
@@ -131,11 +152,14 @@ route's number.
 ## What's only tested
 - The SQL: which revision is read, and which approval is saved, listed or withdrawn. The tests use
   four drafts that number their routes differently, and compare generated steps with a plain map.
+- Which approvals a copy reads and in what order, a copy's reviewer and time, and the statuses of its
+  refusals.
 - That every flawed draft or hard limit is refused, and the place that the refusal names.
 - That a repair's draft is accepted when it's saved, and that a bad step or query name is refused.
 - That a revision from before hard limits still opens, with its reports and its approval.
 - Which of a flyable route's many lists of altitudes is given, which of several equally small
   relaxations, and which route and class a blocked pair names if several have its shortfall.
 - Paging through approvals, roles, tokens, the replies' JSON, retries and simultaneous requests.
-- The largest drafts, which test/largest.py sends the built server. Its slowest request is a repair,
-  which takes about 1 s of one core, and has to take under 5 s.
+- The largest drafts, which test/largest.py sends the built server. A repair takes about 1 s of one
+  core, and has to take under 5 s. Copying 20,000 approvals of 200 points takes about 7 s, nearly all in
+  the database. The script needs `psql`, to add those approvals.
