@@ -92,9 +92,8 @@ examples/harbor.json shows every field of a draft but the hard limits. Below, RE
 | `GET /healthz` | Anyone | Says whether the server is up. It doesn't check the database |
 
 ## What's proved
-These hold for every draft, route and class, whenever an answer is given. They're about the report,
-the list, the repair, the approval or the copy that a handler makes, in the names and numbers that the
-designer entered.
+These hold for every draft, route and class, in the names and numbers that the designer entered,
+whenever an answer is given. The end of this section says where the proofs stop.
 
 - **Every route is listed,** once and in order, and nothing else is. Every point is on some route. If
   a draft is refused for its points and legs, it has the flaw that was found, and one is only saved
@@ -123,25 +122,25 @@ designer entered.
 - **A repair is only blocked if none exists.** Each clash that it shows is blocked, and has that
   shortfall on its route for its class. Every blocked pair is there once, with its largest shortfall,
   and they're in order.
-- **An approval is only saved with altitudes that fly the route** for that class, even if it's a copy.
-  Its arrival and revision are the URL's, and so are its route number and class, unless it's a copy. Its
-  points are those of that numbered route, in the draft that its transaction read for that arrival and
-  revision. A flyable route isn't refused as impossible.
-- **A copy's reply accounts for each approval that it read just once.** It's `already_approved` if the
-  route with its points was read as approved for its class. If not, it's copied to that route with its
-  own class and altitudes, so long as they fly it. The rest are `not_copied`, in the order they were
-  read. No other approval is saved, and `from` is an earlier revision of the URL's arrival.
-- **Copying only writes approvals by the statement that adds them,** and never for a route and class
-  that it read as approved. That this statement changes and removes nothing is only tested.
+- **An approval is only made with altitudes that fly its route** for its class, even if it's a copy.
+  It's for the arrival and revision that the URL names, and has the points of its numbered route there.
+  A single approval is of the URL's route and class, and a flyable route isn't refused as impossible.
+- **A copy accounts for each earlier approval just once.** It's `already_approved` if the route with
+  the same points is approved for its class. If not, it's copied to that route with its own class and
+  altitudes, so long as they fly it. The rest are `not_copied`, in their order. This is proved for any
+  two lists of approvals. That the copy works from the two revisions' whole lists is only tested.
+- **Copying makes no approvals but those,** and only from an earlier revision of the same arrival.
+  That it never changes or removes an approval is only tested.
 - **A report, a search or a repair** is worked out from the draft that was read for the URL's arrival and
   revision. A repair is for the query's step, and for just the classes that it lists.
 - **Every write checks its caller's token again** in its own transaction, before it saves anything.
   That this check refuses a replaced token is only tested.
 
-The proofs stop at the SQL and at HTTP. They don't say that a statement reads or writes the right row,
-or that a request is parsed and a reply written correctly. Nor do they rule out a panic or a time limit.
-A repair starts from a library's pairing of floors with ceilings. What the proof needs of that pairing
-is checked on every call, and that the check never fails is only tested.
+The proofs stop at the SQL and at HTTP. They don't say that the right rows are read, that the approvals
+which were made are all stored as they were made, or that a request is parsed and a reply written
+correctly. Nor do they promise an answer, since a request may still panic, run out of time, or get 503
+by conflicting with other writes. A repair relies on a library to pair floors with ceilings. That
+pairing is checked on every call, and that the check never fails is only tested.
 
 ## What the database checks
 On every write, it refuses to change or delete a revision, to change an approval, or to store a token
@@ -152,8 +151,8 @@ route's number.
 ## What's only tested
 - The SQL: which revision is read, and which approval is saved, listed or withdrawn. The tests use
   four drafts that number their routes differently, and compare generated steps with a plain map.
-- Which approvals a copy reads and in what order, a copy's reviewer and time, and the statuses of its
-  refusals.
+- That a valid copy isn't refused, the statuses of its refusals, the order of the approvals that it
+  reads, and a copy's reviewer and time.
 - That every flawed draft or hard limit is refused, and the place that the refusal names.
 - That a repair's draft is accepted when it's saved, and that a bad step or query name is refused.
 - That a revision from before hard limits still opens, with its reports and its approval.
