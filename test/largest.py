@@ -10,28 +10,37 @@ import urllib.error
 import urllib.parse
 import urllib.request
 from concurrent.futures import ThreadPoolExecutor
+from threading import Event
 
 ADMIN = "the-admin-token-for-this-script"
 CLASSES = [f"class-{i:02}".ljust(32, "x") for i in range(20)]
 NAMES = [f"POINT-{i:03}".ljust(32, "X") for i in range(200)]
 
 
-def call(token, method, path, body=None, status=200):
+def send(token, method, path, body=None):
     request = urllib.request.Request(
         os.environ["URL"] + path,
         data=None if body is None else json.dumps(body).encode(),
         headers={"authorization": f"Bearer {token}", "content-type": "application/json"},
         method=method,
     )
-    started = time.monotonic()
     try:
         reply = urllib.request.urlopen(request, timeout=60)
     except urllib.error.HTTPError as refusal:
         reply = refusal
-    text = reply.read()
+    return reply.status, reply.read()
+
+
+def call(token, method, path, body=None, status=200):
+    started = time.monotonic()
+    answer, text = send(token, method, path, body)
     print(f"{time.monotonic() - started:6.3f} s {len(text):8} bytes  {method} {path[:70]}")
-    assert reply.status == status, (reply.status, text[:300])
+    assert answer == status, (answer, text[:300])
     return json.loads(text) if text else None
+
+
+def add_account(name, role):
+    return call(ADMIN, "POST", "/accounts", {"name": name, "role": role}, 201)
 
 
 def draft_of(layers, limits):
@@ -76,6 +85,14 @@ def repair_of(token, revision, query=""):
     repair = call(token, "GET", f"{revision}/repair?{query}")
     assert time.monotonic() - started < 5
     return repair
+
+
+def approvals_of(token, revision):
+    pages = [call(token, "GET", f"{revision}/approvals")]
+    while "next" in pages[-1]:
+        after = urllib.parse.quote(pages[-1]["next"])
+        pages.append(call(token, "GET", f"{revision}/approvals?after={after}"))
+    return [item for page in pages for item in page["items"]]
 
 
 def sql(statement):
@@ -128,11 +145,48 @@ def check_copying(designer, reviewer):
     assert copy_to(3) == {"copied": 0, "already_approved": 0, "not_copied": pairs}
 
 
+def check_shutting_out(designer, threads):
+    """Ray approves routes of the largest body as fast as he can, and his token is replaced."""
+    ray = add_account("Ray", "reviewer")
+    draft = draft_of([NAMES[:10], NAMES[10:110]], lambda _: {})
+    arrival = call(designer, "POST", "/arrivals", {"name": "Busy", "draft": draft}, 201)["arrival"]
+    revision = f"/arrivals/{arrival}/revisions/1"
+    pairs = [(route, name) for route in range(1, 1_001) for name in CLASSES]
+    is_over = Event()
+
+    def approve(token, route, name):
+        return send(token, "PUT", f"{revision}/routes/{route}/classes/{name}/approval")[0]
+
+    def keep_approving(thread):
+        """Returns the pairs that got 204. The last request is begun after the admin's answer."""
+        approved = []
+        for pair in pairs[thread::threads]:
+            is_late = is_over.is_set()
+            status = approve(ray["token"], *pair)
+            assert status == 401 or status == 204 and not is_late, (status, is_late)
+            if status == 204:
+                approved.append(pair)
+            if is_late:
+                break
+        return approved
+
+    with ThreadPoolExecutor(threads) as pool:
+        work = pool.map(keep_approving, range(threads))
+        time.sleep(1)
+        started = time.monotonic()
+        try:
+            renewed = call(ADMIN, "POST", f"/accounts/{ray['id']}/token", status=201)["token"]
+            assert time.monotonic() - started < 5
+        finally:
+            is_over.set()
+        approved = sorted(pair for pairs_of_thread in work for pair in pairs_of_thread)
+
+    assert [(item["route"], item["class"]) for item in approvals_of(renewed, revision)] == approved
+    assert approve(renewed, *pairs[-1]) == 204
+
+
 def check():
-    designer, reviewer = (
-        call(ADMIN, "POST", "/accounts", {"name": role, "role": role}, 201)["token"]
-        for role in ["designer", "reviewer"]
-    )
+    designer, reviewer = (add_account(role, role)["token"] for role in ["designer", "reviewer"])
 
     def save(draft, route_count):
         saved = call(designer, "POST", "/arrivals", {"name": "Largest", "draft": draft}, 201)
@@ -214,6 +268,8 @@ def check():
         assert all(reply["blocked"] == blocked for reply in replies)
 
     check_copying(designer, reviewer)
+    for threads in [16, 64]:
+        check_shutting_out(designer, threads)
 
     # One past each limit is refused.
     too_long = draft_of([[name] for name in NAMES + ["EXTRA"]], lambda _: {})
