@@ -1275,25 +1275,42 @@ test "a retry of a copy gets the first reply, even if that was lost" {
 
 // ## Access
 
-test "no write saves anything once its token has been replaced" {
-  (role, method, path, body) = each(
-    (Role.admin, "POST", "/accounts", `{"name": "eve", "role": "admin"}`),
-    (Role.admin, "POST", "/accounts/3/token", `{}`),
-    (Role.admin, "POST", "/accounts/4/token", `{}`),
-    (Role.designer, "POST", "/arrivals", `{"name": "Harbor Two", "draft": DRAFT}`),
-    (Role.designer, "POST", "/arrivals/1/revisions", `{"based_on": 2, "draft": DRAFT}`),
-    (Role.reviewer, "PUT", "/arrivals/1/revisions/1/routes/3/classes/jet/approval", `{}`),
-    (Role.reviewer, "DELETE", "/arrivals/1/revisions/1/routes/2/classes/jet/approval", `{}`),
-    (Role.reviewer, "POST", "/arrivals/1/revisions/2/approvals/copy", `{"from": 1}`),
-  )
+// A request that writes, and the role that may send it.
+data Write { role: Role, method: Text, path: Text, body: Text }
 
+// Each of these succeeds after `with_eve`.
+const writes: List<Write> = [
+  (Role.admin, "POST", "/accounts", `{"name": "eve", "role": "admin"}`),
+  (Role.admin, "POST", "/accounts/3/token", `{}`),
+  (Role.admin, "POST", "/accounts/4/token", `{}`),
+  (Role.designer, "POST", "/arrivals", `{"name": "Harbor Two", "draft": DRAFT}`),
+  (Role.designer, "POST", "/arrivals/1/revisions", `{"based_on": 2, "draft": DRAFT}`),
+  (Role.reviewer, "PUT", "/arrivals/1/revisions/1/routes/3/classes/jet/approval", `{}`),
+  (Role.reviewer, "DELETE", "/arrivals/1/revisions/1/routes/2/classes/jet/approval", `{}`),
+  (Role.reviewer, "POST", "/arrivals/1/revisions/2/approvals/copy", `{"from": 1}`),
+].map(((role, method, path, body)) => Write {
+  role,
+  method,
+  path,
+  body: body.replace("DRAFT", harbor),
+})
+
+fn Write.send_as(self, client: TestClient) -> Reply { client.call(@method, @path, @body) }
+
+// Returns Eve, whose id is 4, once Harbor has two revisions and an approval.
+fn with_eve(role: Role) -> TestClient {
+  dee = add_account("dee", :designer)
+  expect add_arrival(dee, harbor).status() == 201 and revise(dee, 1, harbor).status() == 201
+  expect add_account("ray", :reviewer).put(approval(2, "jet"), "").status() == 204
+  add_account("eve", role)
+}
+
+test "no write saves anything once its token has been replaced" {
+  write = each(writes)
   with_server(() => {
-    dee = add_account("dee", :designer)
-    expect add_arrival(dee, harbor).status() == 201 and revise(dee, 1, harbor).status() == 201
-    expect add_account("ray", :reviewer).put(approval(2, "jet"), "").status() == 204
-    slow = add_account("eve", role).with_slow_body(1s)
+    slow = with_eve(write.role).with_slow_body(1s)
     (reply, rows_before) = tasks.all(
-      () => slow.call(method, path, body.replace("DRAFT", harbor)),
+      () => write.send_as(slow),
       () => {
         wait(200ms)
         expect admin().post("/accounts/4/token", "").status() == 201
@@ -1302,6 +1319,68 @@ test "no write saves anything once its token has been replaced" {
     )
 
     expect reply.status() == 401 and test_db.read_rows() == rows_before
+  })
+}
+
+// A scene's statements take no time. These let `while_writes_are_slow` keep a write from ending,
+// with all the locks that it has taken. They don't hold up the replacement of a token.
+const slow_writes: List<Sql> = [
+  """
+    create function linger() returns trigger language plpgsql as $$
+    begin perform pg_advisory_xact_lock_shared(0); return null; end $$
+    """,
+  "create trigger linger after insert on account execute function linger()",
+  "create trigger linger after insert on revision execute function linger()",
+  "create trigger linger after insert or delete on approval execute function linger()",
+]
+
+fn with_slow_writes(scene: fn()) {
+  test_db.run(main, database.Migrations.steps, inserts: slow_writes, scene)
+}
+
+// Runs `meanwhile` a second after `slow` has begun, and lets no write end until it's done.
+fn while_writes_are_slow<R: Copy + Owned>(
+  slow: concurrent fn() -> R,
+  meanwhile: concurrent fn(),
+) -> R {
+  (_, result) = tasks.all(
+    () => {
+      var connection = test_db.of_scene()
+      connection.idle_transaction_timeout = none
+      with db.Pool = db.new_pool(), db.Db = connection {
+        db.transaction_no_retry(tx => {
+          tx.execute("select pg_advisory_xact_lock(0)")
+          wait(2s)
+          meanwhile()
+        })
+      }
+    },
+    () => {
+      wait(1s)
+      slow()
+    },
+  )
+
+  result
+}
+
+test "a token is replaced at once, however many of its writes are under way and however slow" {
+  set_time_limit(120s)
+  write = each(writes.filter(write => not write.path.ends_with("/token")))
+
+  // Twenty are more than the server has connections.
+  count = each(1, 20)
+  with_slow_writes(() => {
+    eve = with_eve(write.role)
+    _ = while_writes_are_slow(
+      () => tasks.map_index(count, _ => write.send_as(eve)),
+      () => {
+        replaced = admin().with_timeout(5s).post("/accounts/4/token", "")
+        expect replaced.end is :status(201)
+        expect write.send_as(eve).status() == 401
+        expect with_token("eve", replaced.text_at("token")).get("/arrivals").status() == 200
+      },
+    )
   })
 }
 
