@@ -28,6 +28,7 @@
 14. A hard limit changes no verdict, window, clash or approval, nor a flyable route's altitudes.
 15. Copying never changes or removes an approval, in either revision.
 16. Each of the earlier revision's approvals is accounted for just once in a copy's reply.
+17. Nobody can keep their token working by keeping busy.
 
 ## Other rules
 - Designers enter points and the legs between them, and each way from a point that no leg reaches to

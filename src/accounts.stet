@@ -4,18 +4,24 @@ import json { Json }
 import sql { Row }
 import server/auth
 import server/db { Page, Tx }
-import server/http
+import server/http { Staff }
 import server/owned
 import server/row
+import server/slots
 import server/verbs { Verbs }
 import ./access { Admin, Role, User }
 
-pub fn add_routes(edit router: http.Router<User>) {
+pub fn add_routes(edit router: http.Router<User>, database: db.Database) {
+  from database
+
   router.read("GET /accounts", list_accounts)
   router.change("POST /accounts", add_account)
 
   // A token is never stored, so a retry can't be sent the same one. It gets a new one.
-  router.change("POST /accounts/:id/token", replace_token, key: :ignored)
+  router.write(
+    "POST /accounts/:id/token",
+    (by: Staff<User>, id: Int) => replace_apart(database, by, id),
+  )
 }
 
 data Account is Json, Row { id: Int, name: Text, role: Role }
@@ -36,6 +42,19 @@ fn add_account(admin: Admin, edit tx: Tx, new: NewAccount) -> http.Response {
     """))
 
   http.json(201, json.object().put("id", id).finish()).with_token("token", token)
+}
+
+// A busy account's writes can take every connection in the pool, so this opens one of its own. Just
+// one is open at a time, and admins take turns at it.
+fn replace_apart(database: db.Database, by: Staff<User>, id: Int) -> http.Response {
+  slots.run_when_free("replace_token", () => 1, 30s, () => {
+    with db.Pool = db.new_pool(), db.Db = database {
+      db.change(tx => {
+        tx.record(())
+        replace_token(Admin.admit(by, (), edit tx), edit tx, id)
+      })
+    }
+  }) else fail error.unavailable()
 }
 
 // The account's last token stops working, so this is also how to shut out someone who has left.

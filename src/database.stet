@@ -70,6 +70,16 @@ pub Migrations is db.Schema {
         """,
     ),
     db.step("check_new_approvals_together", check_new_approvals_together).ignorable(),
+    // A row that refers to an account locks that account's keys until it's committed, and new ones
+    // may lock them ahead of an update that's waiting. A partial index doesn't make its column a
+    // key, so replacing a token waits for none of them.
+    db.step(
+      "token_is_not_a_key",
+      """
+        alter table account drop constraint account_token_hash_key;
+        create unique index account_by_token on account (token_hash) where token_hash is not null
+        """,
+    ).ignorable(),
   ]
 }
 

@@ -37,8 +37,10 @@ claim before access.arrivals_to_edit(_) inside db.change { access.confirm_token 
 claim before access.revisions_to_add(_) inside db.change { access.confirm_token returned _ }
 claim before access.approvals_to_edit(_) inside db.change { access.confirm_token returned _ }
 
-fn add_routes(edit router: http.Router<User>) {
-  accounts.add_routes(edit router)
+fn add_routes(edit router: http.Router<User>, opened: db.Database) {
+  from opened
+
+  accounts.add_routes(edit router, opened)
   arrivals.add_routes(edit router)
   review.add_routes(edit router)
   approvals.add_routes(edit router)
@@ -75,7 +77,7 @@ fn main() {
         http_config,
         request => access.sign_in(request, admin_token),
         http.json_errors,
-        add_routes,
+        router => add_routes(edit router, opened),
       )
     }
   })
