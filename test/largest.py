@@ -9,7 +9,8 @@ import time
 import urllib.error
 import urllib.parse
 import urllib.request
-from concurrent.futures import ThreadPoolExecutor
+from concurrent.futures import ThreadPoolExecutor, wait
+from itertools import cycle
 from threading import Event
 
 ADMIN = "the-admin-token-for-this-script"
@@ -119,17 +120,34 @@ def approve_everything(token, arrival):
 
 
 def check_copying(designer, reviewer):
-    """The most approvals, on the longest routes."""
+    """The most approvals, on the longest routes, while another reviewer works."""
     draft = longest_routes(lambda _: {})
     arrival = call(designer, "POST", "/arrivals", {"name": "Copied", "draft": draft}, 201)["arrival"]
     approve_everything(reviewer, arrival)
+    sue = add_account("Sue", "reviewer")
+    with open(os.path.join(os.path.dirname(__file__), "../examples/harbor.json")) as example:
+        harbor = call(designer, "POST", "/arrivals", json.load(example), 201)["arrival"]
 
     def copy_to(revision):
         path = f"/arrivals/{arrival}/revisions/{revision}/approvals/copy"
         return call(reviewer, "POST", path, {"from": 1})
 
-    call(designer, "POST", f"/arrivals/{arrival}/revisions", {"based_on": 1, "draft": draft}, 201)
-    assert copy_to(2) == {"copied": 20_000, "already_approved": 0, "not_copied": []}
+    def revise(based_on):
+        body = {"based_on": based_on, "draft": draft}
+        call(designer, "POST", f"/arrivals/{arrival}/revisions", body, 201)
+
+    def copy_beside(revision, seconds, requests):
+        """Sue sends the next of `requests` at that interval, until the copy is answered."""
+        with ThreadPoolExecutor(1) as pool:
+            copying = pool.submit(copy_to, revision)
+            while not wait([copying], seconds).done:
+                call(sue["token"], *next(requests), status=204)
+            return copying.result()
+
+    revise(1)
+    url = f"/arrivals/{harbor}/revisions/1/routes/2/classes/jet/approval"
+    elsewhere = cycle([("PUT", url), ("DELETE", url)])
+    assert copy_beside(2, 2, elsewhere) == {"copied": 20_000, "already_approved": 0, "not_copied": []}
     assert copy_to(2) == {"copied": 0, "already_approved": 20_000, "not_copied": []}
     matching = sql(f"""
         select count(*) from approval original join approval copy using (arrival_id, route, class)
@@ -138,11 +156,23 @@ def check_copying(designer, reviewer):
         """)
     assert int(matching) == 20_000
 
+    # Sue approves the routes that the copy reaches last.
+    revise(2)
+    routes = f"/arrivals/{arrival}/revisions/3/routes"
+    urls = (f"{routes}/{route}/classes/{CLASSES[0]}/approval" for route in range(1_000, 0, -1))
+    reply = copy_beside(3, 3, (("PUT", url) for url in urls))
+    assert reply["copied"] + reply["already_approved"] == 20_000 and reply["not_copied"] == []
+    counts = sql(f"""
+        select count(*), count(*) filter (where reviewer_id <> {sue["id"]}) from approval
+        where arrival_id = {arrival} and revision = 3
+        """)
+    assert counts == f"20000|{reply['copied']}\n"
+
     # The longest reply, since every approval is too high at its last point.
     draft["points"][NAMES[-1]]["highest_ft"] = 0
-    call(designer, "POST", f"/arrivals/{arrival}/revisions", {"based_on": 2, "draft": draft}, 201)
+    revise(3)
     pairs = [{"route": route, "class": name} for route in range(1, 1_001) for name in CLASSES]
-    assert copy_to(3) == {"copied": 0, "already_approved": 0, "not_copied": pairs}
+    assert copy_to(4) == {"copied": 0, "already_approved": 0, "not_copied": pairs}
 
 
 def check_shutting_out(designer, threads):
