@@ -951,9 +951,10 @@ test "withdrawing the approvals on one page moves nothing off the next" {
   })
 }
 
-// Copies an arrival's approvals from revision 1 to 2, on the server and in the map. Both revisions
-// have the routes from NORTH, with the same limits, and only the first has those from WEST.
-fn expect_copy(reviewer: TestClient, id: Int, arrival: OneOrTwo, edit approved: Map<Place, Int>) {
+// Copies an arrival's approvals from revision 1 to 2 in the map, and returns the right reply. Both
+// revisions have the routes from NORTH, with the same limits, and only the first has those from
+// WEST.
+fn copy_in_map(id: Int, arrival: OneOrTwo, edit approved: Map<Place, Int>) -> Text {
   var copied = 0, already_approved = 0, not_copied = List<Text>()
   for place in all_places() {
     if place.arrival != arrival or place.revision != 1 or not approved.has(place) { continue }
@@ -972,8 +973,11 @@ fn expect_copy(reviewer: TestClient, id: Int, arrival: OneOrTwo, edit approved: 
     }
   }
 
-  expect copy_from(reviewer, 1, arrival: arrival).body
-    == counted(copied, already_approved, "[{not_copied.join(",")}]")
+  counted(copied, already_approved, "[{not_copied.join(",")}]")
+}
+
+fn expect_copy(reviewer: TestClient, id: Int, arrival: OneOrTwo, edit approved: Map<Place, Int>) {
+  expect copy_from(reviewer, 1, arrival: arrival).body == copy_in_map(id, arrival, edit approved)
 }
 
 test "a copy neither reads nor adds to another arrival's approvals" {
@@ -1273,6 +1277,109 @@ test "a retry of a copy gets the first reply, even if that was lost" {
   })
 }
 
+// ## Slow writes
+
+// A scene's statements take no time. So `triggers` call `linger` in those that are to be slow, and
+// `while_writes_are_slow` keeps them there, with all the locks that they've taken.
+fn with_lingering(triggers: List<Sql>, scene: fn()) {
+  linger: List<Sql> = [
+    "create sequence times_lingered",
+    """
+      create function linger() returns trigger language plpgsql as $$
+      begin perform nextval('times_lingered'), pg_advisory_xact_lock_shared(0); return new; end $$
+      """,
+  ]
+
+  test_db.run(main, database.Migrations.steps, inserts: linger + triggers, scene)
+}
+
+// Runs `meanwhile` a second after `slow` has begun, and lets no slow write end until it's done.
+fn while_writes_are_slow<R: Copy + Owned>(
+  slow: concurrent fn() -> R,
+  meanwhile: concurrent fn(),
+) -> R {
+  (_, result) = tasks.all(
+    () => {
+      var connection = test_db.of_scene()
+      connection.idle_transaction_timeout = none
+      with db.Pool = db.new_pool(), db.Db = connection {
+        db.transaction_no_retry(tx => {
+          tx.execute("select pg_advisory_xact_lock(0)")
+          wait(2s)
+          meanwhile()
+        })
+      }
+    },
+    () => {
+      wait(1s)
+      slow()
+    },
+  )
+
+  result
+}
+
+// Ray's copy has read both revisions and added one approval, and is about to add another.
+const slow_copy: List<Sql> = [
+  """
+    create trigger linger before insert on approval for each row
+    when (new.reviewer_id = 3 and new.revision = 2 and new.class = 'jet') execute function linger()
+    """,
+]
+
+test "whatever a reviewer does during a long copy, both succeed, and the copy doesn't start again" {
+  set_time_limit(120s)
+  (arrival, revision): (OneOrTwo, OneOrTwo) = each((1, 1), (1, 2), (2, 2))
+  method = if revision == 2 { each("PUT", "DELETE", "POST") } else { each("PUT", "DELETE") }
+
+  // The routes from NORTH are 1 and 2 in the first revision, and 3 and 4 in the second.
+  (route, class) =
+    each((1, SampleClass.turboprop), (2, SampleClass.jet), (2, SampleClass.turboprop))
+  place = Place { arrival, revision, route: route + 2 * (revision - 1), class }
+  with_lingering(slow_copy, () => {
+    save_four_drafts()
+    (ray, sue) = (add_account("ray", :reviewer), add_account("sue", :reviewer))
+    var approved = Map<Place, Int>()
+    for original in [
+      Place { arrival: 1, revision: 1, route: 1, class: :turboprop },
+      Place { arrival: 1, revision: 1, route: 2, class: :jet },
+      Place { arrival: 1, revision: 1, route: 3, class: :jet },
+      Place { arrival: 2, revision: 1, route: 1, class: :jet },
+      Place { arrival: 2, revision: 2, route: 3, class: :turboprop },
+    ] {
+      expect sue.put(original.url(), "").status() == 204
+      approved[original] = 4
+    }
+
+    // The copy takes longer than a request's usual 30 s. Only its own revision may be held up.
+    hurried = if (arrival, revision) == (1, 2) { sue } else { sue.with_timeout(1s) }
+    (by_ray, by_sue) = while_writes_are_slow(
+      () => tasks.all(
+        () => copy_from(ray, 1),
+        () => {
+          wait(500ms)
+          if method == "POST" { return copy_from(hurried, 1, arrival: arrival) }
+          hurried.call(method, place.url(), "")
+        },
+      ),
+      () => wait(40s),
+    )
+
+    expect by_ray.body == copy_in_map(3, 1, edit approved)
+    expect test_db.rows("select last_value from times_lingered") == [[some("1")]]
+    if method == "POST" {
+      expect by_sue.body == copy_in_map(4, arrival, edit approved)
+    } else if method == "DELETE" {
+      expect by_sue.status() == if approved.swap_remove(place) is none { 404 } else { 204 }
+    } else {
+      expect by_sue.status() == if place.altitudes() is none { 409 } else { 204 }
+      if place.altitudes() is not none { _ = approved.get_or_insert(place, 4) }
+    }
+
+    expect_approvals(ray, approved)
+  })
+}
+
 // ## Access
 
 // A request that writes, and the role that may send it.
@@ -1322,47 +1429,12 @@ test "no write saves anything once its token has been replaced" {
   })
 }
 
-// A scene's statements take no time. These let `while_writes_are_slow` keep a write from ending,
-// with all the locks that it has taken. They don't hold up the replacement of a token.
+// These don't hold up the replacement of a token.
 const slow_writes: List<Sql> = [
-  """
-    create function linger() returns trigger language plpgsql as $$
-    begin perform pg_advisory_xact_lock_shared(0); return null; end $$
-    """,
   "create trigger linger after insert on account execute function linger()",
   "create trigger linger after insert on revision execute function linger()",
   "create trigger linger after insert or delete on approval execute function linger()",
 ]
-
-fn with_slow_writes(scene: fn()) {
-  test_db.run(main, database.Migrations.steps, inserts: slow_writes, scene)
-}
-
-// Runs `meanwhile` a second after `slow` has begun, and lets no write end until it's done.
-fn while_writes_are_slow<R: Copy + Owned>(
-  slow: concurrent fn() -> R,
-  meanwhile: concurrent fn(),
-) -> R {
-  (_, result) = tasks.all(
-    () => {
-      var connection = test_db.of_scene()
-      connection.idle_transaction_timeout = none
-      with db.Pool = db.new_pool(), db.Db = connection {
-        db.transaction_no_retry(tx => {
-          tx.execute("select pg_advisory_xact_lock(0)")
-          wait(2s)
-          meanwhile()
-        })
-      }
-    },
-    () => {
-      wait(1s)
-      slow()
-    },
-  )
-
-  result
-}
 
 test "a token is replaced at once, however many of its writes are under way and however slow" {
   set_time_limit(120s)
@@ -1370,7 +1442,7 @@ test "a token is replaced at once, however many of its writes are under way and 
 
   // Twenty are more than the server has connections.
   count = each(1, 20)
-  with_slow_writes(() => {
+  with_lingering(slow_writes, () => {
     eve = with_eve(write.role)
     _ = while_writes_are_slow(
       () => tasks.map_index(count, _ => write.send_as(eve)),
