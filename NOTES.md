@@ -20,14 +20,15 @@
 8. Every route through a draft is listed, so that no impossible one goes unseen.
 9. An approval is of the arrival, revision, route and class that were asked for and judged, and
    withdrawing it removes no other.
-10. An account has one token at a time, and one that's been replaced never works again. A
-    write that's still being sent at that moment gets 401. One that's already being saved may finish.
+10. An account has one token at a time, and one that's been replaced never works again. Once
+    the replacement is answered, a write that was still being sent or saved gets 401 and saves nothing.
 11. Once a repair's draft is saved, every route is flyable for every chosen class.
 12. No smaller repair in those steps would do, and `blocked` is said only when none exists.
 13. No relaxation or repair moves a restriction past its hard limit.
 14. A hard limit changes no verdict, window, clash or approval, nor a flyable route's altitudes.
-15. Copying never changes or removes an approval, in either revision.
-16. Each of the earlier revision's approvals is accounted for just once in a copy's reply.
+15. Copying never changes or removes an approval, in either revision, whoever else is working.
+16. Each of the earlier revision's approvals is accounted for just once in a copy's reply, whoever
+    else is working.
 17. Nobody can keep their token working by keeping busy.
 
 ## Other rules
@@ -76,6 +77,11 @@
   reviewer and its time are those of the copying.
 - A route and class that's already approved counts as `already_approved`, whether or not the original's
   altitudes would fly it.
+- While a copy runs, approvals, withdrawals and other copies in the revision that it's copying to wait
+  for it, for up to 2 minutes. Each holds one of a server's database connections meanwhile, so 13 or
+  more keep its other writes waiting too, apart from the replacement of a token.
+- A copy takes the earlier revision's approvals as they are when its turn comes. One that's withdrawn
+  there while it runs is still copied.
 - A copy to an unknown revision gets 404 whatever number `from` is, but a body that can't be read gets
   400 first.
 - A retry of a copy under the same `idempotency-key` gets the first reply, or 409 `already_done` if that

@@ -10,6 +10,7 @@ import server/db { Tx }
 import server/http { SignedIn, Staff }
 import server/tables
 import server/verbs
+import ./locks
 
 // ## Callers
 
@@ -31,21 +32,23 @@ pub Admin is verbs.Caller<User> {
   }
 }
 
-pub check Designer { pub readonly id: Int }
+pub fn Admin.by(self) -> SignedIn<User> { http.caller_of_staff(@staff) }
+
+pub check Designer { pub readonly id: Int, pub readonly by: SignedIn<User> }
 
 pub Designer is verbs.Caller<User> {
   checks = ["designer"]
   fn admit(take by: SignedIn<User>, _given: (), edit tx: Tx) -> Designer {
-    Designer { id: account_in_role(by, :designer, edit tx) }
+    Designer { id: account_in_role(by, :designer, edit tx), by }
   }
 }
 
-pub check Reviewer { pub readonly id: Int }
+pub check Reviewer { pub readonly id: Int, pub readonly by: SignedIn<User> }
 
 pub Reviewer is verbs.Caller<User> {
   checks = ["reviewer"]
   fn admit(take by: SignedIn<User>, _given: (), edit tx: Tx) -> Reviewer {
-    Reviewer { id: account_in_role(by, :reviewer, edit tx) }
+    Reviewer { id: account_in_role(by, :reviewer, edit tx), by }
   }
 }
 
@@ -64,6 +67,16 @@ pub fn confirm_token(caller: SignedIn<User>, edit tx: Tx) {
   if tx.one<Int>("select id from {own} where token_hash = {hash}") is none {
     fail error.new(401, code: "token_replaced")
   }
+}
+
+// A write may be slow, or wait for another. So it ends with this, which looks at its token once
+// more, and keeps that from being replaced until the commit.
+pub fn hold_token(caller: SignedIn<User>, edit tx: Tx) {
+  claim before confirm_token(_, _) { locks.token(account: caller.id.id) called }
+  claim if succeeds { confirm_token returned _ }
+
+  locks.token(edit tx, caller.id.id, :with_others)
+  confirm_token(caller, edit tx)
 }
 
 // The first migration adds this account, whose token is the setting ADMIN_TOKEN.

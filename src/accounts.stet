@@ -10,6 +10,7 @@ import server/row
 import server/slots
 import server/verbs { Verbs }
 import ./access { Admin, Role, User }
+import ./locks
 
 pub fn add_routes(edit router: http.Router<User>, database: db.Database) {
   from database
@@ -35,12 +36,17 @@ data NewAccount is Json { name: Name, role: Role }
 
 // Only the token's hash is stored, so this reply is the one time that it's shown.
 fn add_account(admin: Admin, edit tx: Tx, new: NewAccount) -> http.Response {
+  claim if succeeds {
+    after access.accounts_to_edit(_) returned _ { access.hold_token returned _ }
+  }
+
   token = auth.new_token()
   id = row.required(tx.execute_one<Int>("""
     insert into {access.accounts_to_edit(admin)} (name, role, token_hash)
     values ({new.name}, {new.role}, {token.hash}) returning id
     """))
 
+  access.hold_token(admin.by(), edit tx)
   http.json(201, json.object().put("id", id).finish()).with_token("token", token)
 }
 
@@ -59,9 +65,18 @@ fn replace_apart(database: db.Database, by: Staff<User>, id: Int) -> http.Respon
 
 // The account's last token stops working, so this is also how to shut out someone who has left.
 fn replace_token(admin: Admin, edit tx: Tx, id: Int) -> http.Response {
+  claim before access.accounts_to_edit(_) {
+    access.hold_token returned _
+      and any locks.token(_, account, mode) returned _ { account == id and mode is :alone }
+  }
+
   if id == access.first_admin_id {
     fail error.conflict("to replace this token, change ADMIN_TOKEN", code: "token_is_a_setting")
   }
+
+  // The admin's own token is checked before the update, since it may be the one that's replaced.
+  locks.token(edit tx, id, :alone)
+  access.hold_token(admin.by(), edit tx)
 
   token = auth.new_token()
   tx.must_change(

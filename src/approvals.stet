@@ -12,23 +12,26 @@ import ./arrivals
 import ./copies { Flight, Pair }
 import ./descent { Altitude }
 import ./draft { Draft, Name, can_fly }
+import ./locks
 import ./routes { Route }
 
 pub fn add_routes(edit router: http.Router<User>) {
   router.read("GET /arrivals/:arrival/revisions/:revision/approvals", list_approvals)
-  router.change(
-    "PUT /arrivals/:arrival/revisions/:revision/routes/:route/classes/:class/approval",
-    approve,
-  )
-  router.change(
-    "DELETE /arrivals/:arrival/revisions/:revision/routes/:route/classes/:class/approval",
-    withdraw,
-  )
 
-  // This may copy an approval of every route for every class. On the largest draft that takes 7 s,
-  // nearly all in the database, and it starts again if it conflicts with another reviewer's write.
-  router.with(http.Options { cpu: 5s, time_limit: 2m }, group => {
-    group.change("POST /arrivals/:arrival/revisions/:revision/approvals/copy", copy_approvals)
+  // A copy may have an approval of every route for every class. On the largest draft that takes 7
+  // s, nearly all in the database, and other writes to that revision's approvals wait for it.
+  router.with(http.Options { time_limit: 2m }, group => {
+    group.change(
+      "PUT /arrivals/:arrival/revisions/:revision/routes/:route/classes/:class/approval",
+      approve,
+    )
+    group.change(
+      "DELETE /arrivals/:arrival/revisions/:revision/routes/:route/classes/:class/approval",
+      withdraw,
+    )
+    group.with(http.Options { cpu: 5s }, inner => {
+      inner.change("POST /arrivals/:arrival/revisions/:revision/approvals/copy", copy_approvals)
+    })
   })
 }
 
@@ -88,6 +91,7 @@ fn approve(reviewer: Reviewer, edit tx: Tx, arrival: Int, revision: Int, route: 
     else fail error.conflict("this class can't fly this route", code: "impossible_route")
 
   judged = Judged { route, points, class, altitudes: plan.altitudes }
+  locks.approvals(edit tx, arrival, revision, :with_others)
   save(reviewer, edit tx, Subject { arrival, revision, draft: saved }, [judged])
 }
 
@@ -112,6 +116,13 @@ fn copy_approvals(
       and subject.arrival == arrival
       and subject.revision == revision
       and 1 <= source.from < revision
+  }
+
+  // It has the revision's approvals to itself before it reads any.
+  claim before approvals_of(_, _) {
+    any locks.approvals(_, in_arrival, number, mode) returned _ {
+      in_arrival == arrival and number == revision and mode is :alone
+    }
   }
 
   // The plan is made from this arrival's two drafts, and is what's saved and what's replied.
@@ -149,6 +160,9 @@ fn copy_approvals(
   }
 
   earlier = arrivals.find_revision_in(edit tx, arrival, source.from).draft.value
+
+  // The originals need no lock, since one statement reads them all as they were at one moment.
+  locks.approvals(edit tx, arrival, revision, :alone)
   originals = tx.all<Flight>("""
     select route, class, altitudes_ft from {approvals_of(arrival, source.from)}
     order by route, class
@@ -193,6 +207,10 @@ fn save(reviewer: Reviewer, edit tx: Tx, subject: Subject, judged: [Judged]) {
     can_fly(subject.draft, one.points, one.class, one.altitudes)
   }
 
+  claim if succeeds {
+    after access.approvals_to_edit(_) returned _ { access.hold_token returned _ }
+  }
+
   // Each row has its own copy of the points, so 20,000 at once wouldn't fit in a request's memory.
   for batch in judged.chunks(1_000) {
     rows = batch.map(one => NewApproval {
@@ -211,12 +229,27 @@ fn save(reviewer: Reviewer, edit tx: Tx, subject: Subject, judged: [Judged]) {
       on_conflict: "(arrival_id, revision, route, class) do nothing",
     )
   }
+
+  access.hold_token(reviewer.by, edit tx)
 }
 
 // Any reviewer may withdraw an approval. It's 404 if there's none.
 fn withdraw(reviewer: Reviewer, edit tx: Tx, arrival: Int, revision: Int, route: Int, class: Name) {
+  claim before access.approvals_to_edit(_) {
+    any locks.approvals(_, in_arrival, number, _) returned _ {
+      in_arrival == arrival and number == revision
+    }
+  }
+
+  claim if succeeds {
+    after access.approvals_to_edit(_) returned _ { access.hold_token returned _ }
+  }
+
+  locks.approvals(edit tx, arrival, revision, :with_others)
   tx.must_change("""
     delete from {access.approvals_to_edit(reviewer)}
     where arrival_id = {arrival} and revision = {revision} and route = {route} and class = {class}
     """)
+
+  access.hold_token(reviewer.by, edit tx)
 }

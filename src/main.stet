@@ -14,6 +14,7 @@ import ./accounts
 import ./approvals
 import ./arrivals
 import ./database
+import ./locks
 import ./review
 
 // `save_revision` lists a draft's routes first, so no other code may add a revision.
@@ -28,6 +29,13 @@ claim before approvals.save(_, _, subject, _) inside db.change {
     arrival == subject.arrival
       and revision == subject.revision
       and identical(found.draft.value, subject.draft)
+  }
+}
+
+// No approval is added to a revision until the same transaction has locked that revision's.
+claim before approvals.save(_, _, subject, _) inside db.change {
+  any locks.approvals(_, arrival, revision, _) returned _ {
+    arrival == subject.arrival and revision == subject.revision
   }
 }
 
@@ -62,9 +70,9 @@ fn main() {
   // Check the settings first, since a migration can't be undone.
   http_config.validate(host)
 
-  // Transactions behave as if they ran one at a time, across all copies of the server. So what a
-  // handler has checked is still true when it commits.
-  var opened = db.open_from_settings(db.all_serializable())
+  // A serializable transaction starts again after a conflict, so a long one might never finish. At
+  // this level none has to, but only a lock keeps what it has read true (locks.stet).
+  var opened = db.open_from_settings(db.all_read_committed())
   opened.migrate<database.Migrations>()
 
   // Up to four cores serve requests. They share what's created above, and the database's

@@ -1436,7 +1436,13 @@ const slow_writes: List<Sql> = [
   "create trigger linger after insert or delete on approval execute function linger()",
 ]
 
-test "a token is replaced at once, however many of its writes are under way and however slow" {
+// Everything but Eve's account.
+const other_rows: Sql = """
+  select account::text from account where id <> 4 union all select arrival::text from arrival
+  union all select revision::text from revision union all select approval::text from approval order by 1
+  """
+
+test "a token is replaced at once, and its writes save nothing, however many and slow they are" {
   set_time_limit(120s)
   write = each(writes.filter(write => not write.path.ends_with("/token")))
 
@@ -1444,7 +1450,8 @@ test "a token is replaced at once, however many of its writes are under way and 
   count = each(1, 20)
   with_lingering(slow_writes, () => {
     eve = with_eve(write.role)
-    _ = while_writes_are_slow(
+    others_before = test_db.rows(other_rows)
+    replies = while_writes_are_slow(
       () => tasks.map_index(count, _ => write.send_as(eve)),
       () => {
         replaced = admin().with_timeout(5s).post("/accounts/4/token", "")
@@ -1453,6 +1460,8 @@ test "a token is replaced at once, however many of its writes are under way and 
         expect with_token("eve", replaced.text_at("token")).get("/arrivals").status() == 200
       },
     )
+
+    expect replies.all(reply => reply.status() == 401) and test_db.rows(other_rows) == others_before
   })
 }
 
