@@ -1380,6 +1380,34 @@ test "whatever a reviewer does during a long copy, both succeed, and the copy do
   })
 }
 
+// ## What a request doesn't take
+
+test "an approval or a withdrawal with a body is refused, unless that's an empty object" {
+  with_server(() => {
+    (_, ray, _) = with_approved([])
+    url = approval(4, "jet")
+    for body in [`{"altitudes_ft": [9000, 6000, 3000]}`, "junk"] {
+      expect ray.put(url, body).status() == 400 and listed(approvals_in(1)) == ""
+    }
+
+    expect ray.put(url, `{}`).status() == 204
+    expect approvals_in(1).json_at("items.0.altitudes_ft") == "[12000,11500,4000]"
+    expect ray.call("DELETE", url, `{"x": 1}`).status() == 400
+      and listed(approvals_in(1)) == "4 jet"
+    expect ray.delete(url).status() == 204 and listed(approvals_in(1)) == ""
+  })
+}
+
+test "an admin who tries to choose a token is refused, and the last one still works" {
+  with_server(() => {
+    sue = add_account("sue", :reviewer)
+    expect admin().post("/accounts/2/token", `{"token": "mine"}`).status() == 400
+    expect sue.get("/arrivals").status() == 200
+    expect admin().post("/accounts/2/token", "").status() == 201
+    expect sue.get("/arrivals").status() == 401
+  })
+}
+
 // ## Access
 
 // A request that writes, and the role that may send it.
