@@ -4,7 +4,9 @@ import keys { FakeKeys }
 import sql
 import tasks
 import server/db { Schema }
-import server/scenarios { Reply, TestClient, anonymous, as_user, kill, start, wait }
+import server/scenarios {
+  BodyType, Reply, TestClient, anonymous, as_user, fill_in_path, kill, served_routes, start, wait,
+}
 import server/test_db
 import ./samples { harbor, harbor_one, harbor_within, with_field }
 import ./draft
@@ -1405,6 +1407,48 @@ test "an admin who tries to choose a token is refused, and the last one still wo
     expect sue.get("/arrivals").status() == 200
     expect admin().post("/accounts/2/token", "").status() == 201
     expect sue.get("/arrivals").status() == 401
+  })
+}
+
+// So the tests of each sample also cover a route that's added later.
+test "every route that writes is among the sample writes" {
+  with_server(() => {
+    expect admin().get("/healthz").status() == 200
+    routes = served_routes().filter(((method, _)) => method != "GET")
+    expect not routes.is_empty()
+    for (method, pattern) in routes {
+      paths = fill_in_path(pattern, ["1", "2", "3", "jet"])
+      expect writes.any(write => write.method == method and paths.has(write.path))
+    }
+  })
+}
+
+test "no write is carried out with any part of its body ignored" {
+  write = each(writes)
+  with_server(() => {
+    eve = with_eve(write.role)
+    rows_before = test_db.read_rows()
+    members = write.body.trim_prefix("\{").trim_suffix("}")
+    comma: Str = if members.is_empty() { "" } else { "," }
+    for body in [
+      "\{{members}{comma} \"note\": 1}",
+      "\{\"note\": null{comma} {members}}",
+      "{write.body} {write.body}",
+      "[{write.body}]",
+      "[]",
+      "null",
+      "0",
+      `""`,
+      " ",
+      "junk",
+    ] {
+      for body_type in [BodyType.json, BodyType.form, BodyType.text] {
+        expect eve.call(write.method, write.path, body, body_type).status() == 400
+      }
+    }
+
+    expect test_db.read_rows() == rows_before
+    expect Write { ..write, body: "\{ {members} }\n" }.send_as(eve).status() < 300
   })
 }
 
