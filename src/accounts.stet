@@ -10,6 +10,7 @@ import server/row
 import server/slots
 import server/verbs { Verbs }
 import ./access { Admin, Role, User }
+import ./inputs { NoBody }
 import ./locks
 
 pub fn add_routes(edit router: http.Router<User>, database: db.Database) {
@@ -21,7 +22,7 @@ pub fn add_routes(edit router: http.Router<User>, database: db.Database) {
   // A token is never stored, so a retry can't be sent the same one. It gets a new one.
   router.write(
     "POST /accounts/:id/token",
-    (by: Staff<User>, id: Int) => replace_apart(database, by, id),
+    (by: Staff<User>, id: Int, _body: NoBody) => replace_apart(database, by, id),
   )
 }
 

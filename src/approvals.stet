@@ -12,6 +12,7 @@ import ./arrivals
 import ./copies { Flight, Pair }
 import ./descent { Altitude }
 import ./draft { Draft, Name, can_fly }
+import ./inputs { NoBody }
 import ./locks
 import ./routes { Route }
 
@@ -64,7 +65,15 @@ data Subject { arrival: Int, revision: Int, draft: Draft }
 // A route, with its points, and the altitudes at which it's being approved for a class.
 data Judged { route: Int, points: [Name], class: Name, altitudes: [Altitude] }
 
-fn approve(reviewer: Reviewer, edit tx: Tx, arrival: Int, revision: Int, route: Int, class: Name) {
+fn approve(
+  reviewer: Reviewer,
+  edit tx: Tx,
+  arrival: Int,
+  revision: Int,
+  route: Int,
+  class: Name,
+  _body: NoBody,
+) {
   // What's saved is what the URL names.
   claim before save(by, _, subject, judged) {
     by.id == reviewer.id
@@ -234,7 +243,15 @@ fn save(reviewer: Reviewer, edit tx: Tx, subject: Subject, judged: [Judged]) {
 }
 
 // Any reviewer may withdraw an approval. It's 404 if there's none.
-fn withdraw(reviewer: Reviewer, edit tx: Tx, arrival: Int, revision: Int, route: Int, class: Name) {
+fn withdraw(
+  reviewer: Reviewer,
+  edit tx: Tx,
+  arrival: Int,
+  revision: Int,
+  route: Int,
+  class: Name,
+  _body: NoBody,
+) {
   claim before access.approvals_to_edit(_) {
     any locks.approvals(_, in_arrival, number, _) returned _ {
       in_arrival == arrival and number == revision
