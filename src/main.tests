@@ -1410,6 +1410,36 @@ test "an admin who tries to choose a token is refused, and the last one still wo
   })
 }
 
+test "a read refuses a query name that it doesn't take, but only once its caller is signed in" {
+  with_server(() => {
+    (_, ray, _) = with_approved([(4, "jet")])
+    for (path, field) in [
+      ("{first}/routes?verdit=flyable", "verdit"),
+      ("{first}/approvals?class=turboprop", "class"),
+      ("{first}/routes/1/classes/jet?step_ft=100", "step_ft"),
+      ("/arrivals?name=x", "name"),
+    ] {
+      refused = ray.get(path)
+      expect refused.status() == 400 and refused.text_at("field") == field
+      expect anonymous().get(path).status() == 401
+    }
+
+    expect listed(ray.get("{first}/routes?verdict=impossible&class=jet&limit=5")) == "1 jet"
+    expect anonymous().get("/healthz?x=1").status() == 200
+  })
+}
+
+test "a copy that asks for one class is refused, and copies nothing" {
+  with_server(() => {
+    (dee, ray, _) = with_approved([(4, "jet"), (1, "turboprop")])
+    expect revise(dee, 1, harbor_one()).status() == 201
+    refused = ray.post("/arrivals/1/revisions/2/approvals/copy?class=jet", `{"from": 1}`)
+    expect refused.status() == 400 and refused.text_at("field") == "class"
+    expect listed(approvals_in(2)) == ""
+    expect copy_from(ray, 1).body == counted(2, 0)
+  })
+}
+
 // So the tests of each sample also cover a route that's added later.
 test "every route that writes is among the sample writes" {
   with_server(() => {
