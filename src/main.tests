@@ -1478,17 +1478,78 @@ test "no write is carried out with any part of its body ignored" {
     }
 
     expect test_db.read_rows() == rows_before
-    expect Write { ..write, body: "\{ {members} }\n" }.send_as(eve).status() < 300
+    expect Sample { ..write, body: "\{ {members} }\n" }.send_as(eve).status() < 300
+  })
+}
+
+// The query names that a read takes, by README.md.
+fn names_taken(pattern: Str) -> List<Str> {
+  match pattern.cut_last('/').1 else "" {
+    "accounts" | "arrivals" | "approvals" => ["after", "limit"]
+    "routes" => ["after", "limit", "class", "verdict"]
+    "repair" => ["classes", "step_ft"]
+    else => []
+  }
+}
+
+// Each is a query, and the name in it. The first six would do for a route that takes that name.
+const queries: List<(Str, Str)> = [
+  ("after=", "after"),
+  ("limit=5", "limit"),
+  ("class=jet", "class"),
+  ("verdict=flyable", "verdict"),
+  ("classes=jet", "classes"),
+  ("&step%5Fft=100&", "step_ft"),
+  ("from=1", "from"),
+  ("arrival=1", "arrival"),
+  ("Limit=5", "Limit"),
+  ("limit[]=5", "limit[]"),
+  ("limit+=5", "limit "),
+  ("?limit=5", "?limit"),
+  ("dry_run", "dry_run"),
+]
+
+fn Sample.expect_to_take_only(self, names: [Str], client: TestClient) {
+  for (query, name) in queries {
+    reply = client.call(@method, "{@path}?{query}", @body)
+    if names.has(name) {
+      expect reply.status() == 200
+    } else {
+      expect reply.status() == 400 and reply.text_at("field") == name
+    }
+  }
+
+  expect anonymous().call(@method, "{@path}?dry_run", @body).status() == 401
+}
+
+test "every read but the health check refuses just the query names that it doesn't take" {
+  with_server(() => {
+    eve = with_eve(:admin)
+    for (method, pattern) in served_routes() {
+      if method != "GET" or pattern == "/healthz" { continue }
+      path = fill_in_path(pattern.replace(":class", "jet"), ["1"])[0]
+      Sample { role: :admin, method, path, body: "" }.expect_to_take_only(names_taken(pattern), eve)
+    }
+  })
+}
+
+test "every write refuses every query name, and changes nothing" {
+  write = each(writes)
+  with_server(() => {
+    eve = with_eve(write.role)
+    rows_before = test_db.read_rows()
+    write.expect_to_take_only([], eve)
+    expect test_db.read_rows() == rows_before
   })
 }
 
 // ## Access
 
-// A request that writes, and the role that may send it.
-data Write { role: Role, method: Text, path: Text, body: Text }
+// A request, and a role that may send it.
+data Sample { role: Role, method: Text, path: Text, body: Text }
 
 // Each of these succeeds after `with_eve`.
-const writes: List<Write> = [
+const writes: List<Sample> = [
   (Role.admin, "POST", "/accounts", `{"name": "eve", "role": "admin"}`),
   (Role.admin, "POST", "/accounts/3/token", `{}`),
   (Role.admin, "POST", "/accounts/4/token", `{}`),
@@ -1497,14 +1558,14 @@ const writes: List<Write> = [
   (Role.reviewer, "PUT", "/arrivals/1/revisions/1/routes/3/classes/jet/approval", `{}`),
   (Role.reviewer, "DELETE", "/arrivals/1/revisions/1/routes/2/classes/jet/approval", `{}`),
   (Role.reviewer, "POST", "/arrivals/1/revisions/2/approvals/copy", `{"from": 1}`),
-].map(((role, method, path, body)) => Write {
+].map(((role, method, path, body)) => Sample {
   role,
   method,
   path,
   body: body.replace("DRAFT", harbor),
 })
 
-fn Write.send_as(self, client: TestClient) -> Reply { client.call(@method, @path, @body) }
+fn Sample.send_as(self, client: TestClient) -> Reply { client.call(@method, @path, @body) }
 
 // Returns Eve, whose id is 4, once Harbor has two revisions and an approval.
 fn with_eve(role: Role) -> TestClient {
