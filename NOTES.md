@@ -30,7 +30,7 @@
 16. Each of the earlier revision's approvals is accounted for just once in a copy's reply, whoever
     else is working.
 17. Nobody can keep their token working by keeping busy.
-18. A write is never carried out with its body ignored.
+18. A write is never carried out with its body or its query ignored.
 
 ## Other rules
 - Designers enter points and the legs between them, and each way from a point that no leg reaches to

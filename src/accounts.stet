@@ -10,7 +10,7 @@ import server/row
 import server/slots
 import server/verbs { Verbs }
 import ./access { Admin, Role, User }
-import ./inputs { NoBody }
+import ./inputs { NoBody, NoQuery, Only }
 import ./locks
 
 pub fn add_routes(edit router: http.Router<User>, database: db.Database) {
@@ -22,21 +22,21 @@ pub fn add_routes(edit router: http.Router<User>, database: db.Database) {
   // A token is never stored, so a retry can't be sent the same one. It gets a new one.
   router.write(
     "POST /accounts/:id/token",
-    (by: Staff<User>, id: Int, _body: NoBody) => replace_apart(database, by, id),
+    (by: Staff<User>, id: Int, _query: NoQuery, _body: NoBody) => replace_apart(database, by, id),
   )
 }
 
 data Account is Json, Row { id: Int, name: Text, role: Role }
 
-fn list_accounts(admin: Admin, paging: owned.Wanted<100>) -> Page<Account> {
-  db.page<Account>(access.accounts(admin), "id", paging.page())
+fn list_accounts(admin: Admin, paging: Only<owned.Wanted<100>>) -> Page<Account> {
+  db.page<Account>(access.accounts(admin), "id", paging.value.page())
 }
 
 type Name = Text where 1 <= it.char_count() <= 100
 data NewAccount is Json { name: Name, role: Role }
 
 // Only the token's hash is stored, so this reply is the one time that it's shown.
-fn add_account(admin: Admin, edit tx: Tx, new: NewAccount) -> http.Response {
+fn add_account(admin: Admin, edit tx: Tx, _query: NoQuery, new: NewAccount) -> http.Response {
   claim if succeeds {
     after access.accounts_to_edit(_) returned _ { access.hold_token returned _ }
   }

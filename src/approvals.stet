@@ -12,7 +12,7 @@ import ./arrivals
 import ./copies { Flight, Pair }
 import ./descent { Altitude }
 import ./draft { Draft, Name, can_fly }
-import ./inputs { NoBody }
+import ./inputs { NoBody, NoQuery, Only }
 import ./locks
 import ./routes { Route }
 
@@ -49,10 +49,10 @@ fn list_approvals(
   _: SignedIn<User>,
   arrival: Int,
   revision: Int,
-  paging: owned.Wanted<100>,
+  paging: Only<owned.Wanted<100>>,
 ) -> Page<Approval> {
   _ = arrivals.find_revision(arrival, revision)
-  db.page<Approval>(approvals_of(arrival, revision), "route, class", paging.page())
+  db.page<Approval>(approvals_of(arrival, revision), "route, class", paging.value.page())
 }
 
 fn approvals_of(arrival: Int, revision: Int) -> sql.Rows<access.Approvals> {
@@ -72,6 +72,7 @@ fn approve(
   revision: Int,
   route: Int,
   class: Name,
+  _query: NoQuery,
   _body: NoBody,
 ) {
   // What's saved is what the URL names.
@@ -115,6 +116,7 @@ fn copy_approvals(
   edit tx: Tx,
   arrival: Int,
   revision: Int,
+  _query: NoQuery,
   source: Source,
 ) -> Copied {
   // All that it can do to approvals is add some, for the caller, to the revision that the URL
@@ -250,6 +252,7 @@ fn withdraw(
   revision: Int,
   route: Int,
   class: Name,
+  _query: NoQuery,
   _body: NoBody,
 ) {
   claim before access.approvals_to_edit(_) {

@@ -9,6 +9,7 @@ import server/row
 import server/verbs { Verbs }
 import ./access { Designer, User }
 import ./draft { Draft }
+import ./inputs { NoQuery, Only }
 import ./routes { Flaw }
 
 pub fn add_routes(edit router: http.Router<User>) {
@@ -20,15 +21,20 @@ pub fn add_routes(edit router: http.Router<User>) {
 
 data Arrival is Json, Row { id: Int, name: Text, latest_revision: Int }
 
-fn list_arrivals(_: SignedIn<User>, paging: owned.Wanted<100>) -> Page<Arrival> {
-  db.page<Arrival>(access.arrivals(), "id", paging.page())
+fn list_arrivals(_: SignedIn<User>, paging: Only<owned.Wanted<100>>) -> Page<Arrival> {
+  db.page<Arrival>(access.arrivals(), "id", paging.value.page())
 }
 
 type Title = Text where 1 <= it.char_count() <= 100
 data NewArrival is Json { name: Title, draft: Draft }
 data Saved is Json { arrival: Int, revision: Int, route_count: Int }
 
-fn add_arrival(designer: Designer, edit tx: Tx, new: NewArrival) -> Created<Saved> {
+fn add_arrival(
+  designer: Designer,
+  edit tx: Tx,
+  _query: NoQuery,
+  new: NewArrival,
+) -> Created<Saved> {
   arrival = row.required(tx.execute_one<Int>("""
     insert into {access.arrivals_to_edit(designer)} (name, latest_revision) values ({new.name}, 1)
     returning id
@@ -40,7 +46,13 @@ fn add_arrival(designer: Designer, edit tx: Tx, new: NewArrival) -> Created<Save
 data NewRevision is Json { based_on: Int, draft: Draft }
 
 // The designer says which revision they started from, so they can't undo a colleague's work unseen.
-fn revise(designer: Designer, edit tx: Tx, arrival: Int, new: NewRevision) -> Created<Saved> {
+fn revise(
+  designer: Designer,
+  edit tx: Tx,
+  arrival: Int,
+  _query: NoQuery,
+  new: NewRevision,
+) -> Created<Saved> {
   arrivals = access.arrivals_to_edit(designer)
   current = error.found(tx.find_for_update<Arrival>(arrivals, arrival))
   if new.based_on != current.latest_revision {
@@ -104,7 +116,7 @@ pub data Revision { designer_id: Int, saved_at: Moment, draft: json.AsText<Draft
 pub Revision is Json
 pub Revision is Row
 
-fn show_revision(_: SignedIn<User>, arrival: Int, revision: Int) -> Revision {
+fn show_revision(_: SignedIn<User>, arrival: Int, revision: Int, _query: NoQuery) -> Revision {
   find_revision(arrival, revision)
 }
 

@@ -1511,7 +1511,9 @@ const queries: List<(Str, Str)> = [
 
 fn Sample.expect_to_take_only(self, names: [Str], client: TestClient) {
   for (query, name) in queries {
-    reply = client.call(@method, "{@path}?{query}", @body)
+    // A search's first page is after 0, and the other lists' is after nothing.
+    zero: Str = if name == "after" and @path.ends_with("/routes") { "0" } else { "" }
+    reply = client.call(@method, "{@path}?{query}{zero}", @body)
     if names.has(name) {
       expect reply.status() == 200
     } else {

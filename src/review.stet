@@ -3,7 +3,6 @@
 import error
 import format { Flat }
 import json { Json }
-import url
 import server/db { Page }
 import server/http { SignedIn }
 import server/verbs { Verbs }
@@ -11,6 +10,7 @@ import ./access { User }
 import ./arrivals
 import ./descent { Altitude }
 import ./draft { Draft, Name, can_fly }
+import ./inputs { NoQuery, Only }
 import ./repair { Repair, Step }
 import ./report { Report }
 import ./routes { Route }
@@ -88,20 +88,20 @@ fn list_routes(
   request: http.Request,
   arrival: Int,
   revision: Int,
-  search: Search,
+  search: Only<Search>,
 ) -> Page<Summary> {
   // The reply is worked out from the revision that the URL names.
   claim if succeeds {
     any arrivals.find_revision(in_arrival, number) returned found {
       in_arrival == arrival
         and number == revision
-        and page_of_routes(found.draft.value, search) returns page
+        and page_of_routes(found.draft.value, search.value) returns page
         and identical(page, result)
     }
   }
 
   saved = arrivals.find_revision(arrival, revision).draft.value
-  request.compute(() => page_of_routes(saved, search))
+  request.compute(() => page_of_routes(saved, search.value))
 }
 
 fn page_of_routes(draft: Draft, search: Search) -> Page<Summary> {
@@ -227,6 +227,7 @@ fn show_route(
   revision: Int,
   route: Int,
   class: Name,
+  _query: NoQuery,
 ) -> Detail {
   // The reply is worked out from the revision that the URL names.
   claim if succeeds {
@@ -268,28 +269,20 @@ fn show_repair(
   request: http.Request,
   arrival: Int,
   revision: Int,
-  query: RepairQuery,
+  query: Only<RepairQuery>,
 ) -> Repair {
   // The reply is worked out from the revision that the URL names, as the query asks.
   claim if succeeds {
     any arrivals.find_revision(in_arrival, number) returned found {
       in_arrival == arrival
         and number == revision
-        and repair_of(found.draft.value, query) returns expected
+        and repair_of(found.draft.value, query.value) returns expected
         and identical(expected, result)
     }
   }
 
-  // The library ignores other names, so `class=jet` would repair every class.
-  (_, query_text) = request.target().cut('?')
-  for param in url.parse_query(query_text else "") {
-    if param.name != "classes" and param.name != "step_ft" {
-      fail error.with_field(error.bad_request("isn't classes or step_ft"), param.name)
-    }
-  }
-
   saved = arrivals.find_revision(arrival, revision).draft.value
-  shown = request.compute(() => repair_of(saved, query))
+  shown = request.compute(() => repair_of(saved, query.value))
 
   // This has the prover look at what `compute` returned.
   prove if shown is :blocked(found) { not found.blocked.is_empty() }
