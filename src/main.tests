@@ -669,6 +669,43 @@ test "a revision from before hard limits keeps its approval and its reports, and
   })
 }
 
+// The migrations of an earlier build, which had the first `count` of today's.
+type EarlierBuild<count> {}
+EarlierBuild<count> is Schema { steps = database.Migrations.steps[..count] }
+
+fn can_start<S: Schema>() -> Bool {
+  var connection = test_db.of_scene()
+  with db.Pool = db.new_pool() {
+    connection.migrate<S>() catch _ { return false }
+  }
+
+  true
+}
+
+test "once this build has started, one from before hard limits doesn't" {
+  // These are the last release's migrations, and a draft that it saved.
+  fixed: Sql = """
+    insert into revision (arrival_id, number, designer_id, draft)
+    select 1, 2, 2, jsonb_set(
+      jsonb_set(draft::jsonb, '\{points,NORTH,hard_lowest_ft}', '15000'),
+      '\{points,RW09,hard_highest_ft}', '4000')::json
+    from revision
+    """
+  inserts = rows_from_before_hard_limits + [fixed]
+  test_db.run(main, database.Migrations.steps[..11], inserts: inserts, () => {
+    report: Str = "/arrivals/1/revisions/2/routes/1/classes/jet"
+    shown = admin().get(report)
+    expect shown.int_at("blocked.0.shortfall_ft") == 500 and not shown.contains("relaxation")
+
+    kill()
+    expect not can_start<EarlierBuild<8>>()  // cf89ca1
+    expect not can_start<EarlierBuild<10>>()
+    expect can_start<database.Migrations>()
+    start([])
+    expect admin().get(report).body == shown.body
+  })
+}
+
 // Adds an approval of the first arrival straight to the database, and returns false if it's
 // refused.
 fn can_insert(
