@@ -1,4 +1,5 @@
 // These tests run the real server beside an empty database, on a simulated network and clock.
+import format
 import json
 import keys { FakeKeys }
 import sql
@@ -703,6 +704,31 @@ test "once this build has started, one from before hard limits doesn't" {
     expect can_start<database.Migrations>()
     start([])
     expect admin().get(report).body == shown.body
+  })
+}
+
+// The first release's drafts had these fields.
+const first_fields: List<Str> = [
+  "classes", "points", "max_descent_ft_per_nm", "lowest_ft", "highest_ft", "legs_to", "distance_nm",
+]
+
+// A build skips any field that it doesn't know. So each later one needs a new migration, which
+// keeps earlier builds from starting.
+const later_fields: Map<Text, Text> =
+  Map.of_pairs([("hard_lowest_ft", "hard_limits"), ("hard_highest_ft", "hard_limits")])
+
+const draft_fields: List<Str> = format.names_of<draft.Draft, json.Format>()
+  + format.names_of<draft.Class, json.Format>()
+  + format.names_of<draft.Point, json.Format>()
+  + format.names_of<draft.Leg, json.Format>()
+
+test "no build can start that would skip a field of a stored draft" {
+  with_server(() => {
+    blocking = test_db.rows("select name from st_step where blocks_rollback")
+    for field in draft_fields {
+      if first_fields.has(field) { continue }
+      expect later_fields.get(field) is some(migration) and blocking.has([some(copy migration)])
+    }
   })
 }
 
