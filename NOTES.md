@@ -31,6 +31,7 @@
     else is working.
 17. Nobody can keep their token working by keeping busy.
 18. A write is never carried out with its body or its query ignored.
+19. No build that would ignore a hard limit starts on a database that this one has started on.
 
 ## Other rules
 - Designers enter points and the legs between them, and each way from a point that no leg reaches to

@@ -39,6 +39,12 @@ The report on route 1 for a jet is:
 
 A clash is `too_steep` or `needs_climb`. A flyable route has `altitudes_ft` and `windows` instead.
 
+## Upgrading and going back
+A new build opens any earlier one's data. **The oldest build that you can go back to is the first with
+the migration `hard_limits`,** in src/database.stet. Once one with it has started on a database, every
+earlier build refuses to, including those that know hard limits. An earlier build that's already
+running keeps going, and doesn't take turns with newer ones' writes, so stop it before you upgrade.
+
 ## Hard limits and repairs
 A point may have a `hard_lowest_ft`, the lowest that its `lowest_ft` may ever be moved to, and a
 `hard_highest_ft`, the highest for its `highest_ft`. One that equals its restriction fixes it. A

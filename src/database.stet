@@ -80,6 +80,9 @@ pub Migrations is db.Schema {
         create unique index account_by_token on account (token_hash) where token_hash is not null
         """,
     ).ignorable(),
+    // This only keeps earlier builds from starting. Those from before hard limits would skip them
+    // in a stored draft, and none takes the locks in locks.stet.
+    db.step("hard_limits", "select 1 as hard_limits").block_rollback(),
   ]
 }
 

@@ -700,7 +700,7 @@ test "once this build has started, one from before hard limits doesn't" {
 
     kill()
     expect not can_start<EarlierBuild<8>>()  // cf89ca1
-    expect not can_start<EarlierBuild<10>>()
+    expect not can_start<EarlierBuild<10>>() and not can_start<EarlierBuild<11>>()
     expect can_start<database.Migrations>()
     start([])
     expect admin().get(report).body == shown.body
