@@ -1693,6 +1693,31 @@ test "a token is replaced at once, and its writes save nothing, however many and
   })
 }
 
+const slow_commit: List<Sql> = [
+  """
+    create constraint trigger linger after insert on approval initially deferred
+    for each row execute function linger()
+    """,
+]
+
+test "a replacement waits for a write that's committing, and a later write can't pass it" {
+  with_lingering(slow_commit, () => {
+    eve = with_eve(:reviewer)
+    statuses = while_writes_are_slow(
+      () => tasks.map_index(3, i => {
+        wait(200ms * i)
+        if i != 1 { return eve.put(approval(3 + i / 2, "jet"), "").status() }
+        replaced = admin().post("/accounts/4/token", "")
+        expect listed(approvals_in(1)) == "2 jet, 3 jet"
+        replaced.status()
+      }),
+      () => {},
+    )
+
+    expect statuses == [204, 201, 401] and listed(approvals_in(1)) == "2 jet, 3 jet"
+  })
+}
+
 test "an admin who replaces their own token while being shut out stays out" {
   with_server(() => {
     admins = [admin(), add_account("ada", :admin)]
