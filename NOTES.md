@@ -1,11 +1,7 @@
 # Notes
 
 ## Open questions
-- Should a copy be made if the route and the class are still there, but the original's altitudes no
-  longer fly it? The ticket on copying only leaves out a route or a class that's missing, and says that
-  a copy keeps its altitudes. That would approve an impossible route, or altitudes that break a limit,
-  against rules 6 and 1. So for now it's listed in `not_copied`. If the route is still flyable, it could
-  get new altitudes instead, but the simulator's exercises were built on the old ones.
+None.
 
 ## Rules that must always hold
 1. A route that's called flyable comes with altitudes in whole feet that meet all of its restrictions
@@ -67,8 +63,11 @@
 - A blocked repair shows each floor and ceiling once, with their largest shortfall. If several routes
   or classes have that, it names the first route, and then the first class by name. Equal shortfalls
   go by the floor's point name, and then the ceiling's.
-- A repair's query gets 400 for an empty or unknown class, a bad step, or a name that's unknown or
-  given twice. A class that's repeated in the list counts once.
+- A repair's query gets 400 for an empty or unknown class, a bad step, or a name that's given twice. A
+  class that's repeated in the list counts once.
+- An unknown query name or an unwanted body gets its 400 after a 401 or a 403, and before the 404 for a
+  missing row or a 409. `{}` may have spaces in it or around it, but spaces alone are refused. A read's
+  body is ignored.
 - There's one facility, and everyone with an account can read every arrival.
 - An account has one role, and no role includes another, so an admin can't draft or approve.
 - An admin is shown each token that they issue, and is trusted not to act as someone else.
@@ -76,7 +75,8 @@
   routes that didn't change, until a reviewer copies them from an earlier one.
 - A copy goes to the route with the same points in the same order, for the class of the same name. It
   has the original's altitudes, and is only made if they fly that route in the new revision. Its
-  reviewer and its time are those of the copying.
+  reviewer and its time are those of the copying. `not_copied` gives no reasons, and copying again puts
+  back a copy that was withdrawn.
 - A route and class that's already approved counts as `already_approved`, whether or not the original's
   altitudes would fly it.
 - While a copy runs, approvals, withdrawals and other copies in the revision that it's copying to wait

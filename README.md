@@ -14,7 +14,8 @@ Build it with `stet build`. It needs Postgres 14 or later, and creates its own t
     DATABASE_URL=postgres://localhost/arrivals tmp/main &
 
 To try it on a development database instead, start it with `kit/bin/with-database tmp/main &`. It
-listens on 127.0.0.1:8080, unless you set HOST or PORT.
+listens on 127.0.0.1:8080, unless you set HOST or PORT. It keeps up to 16 connections to the database,
+or SQL_POOL, and opens one more while it replaces a token, so leave room for that.
 
     api() { curl -s -H "Authorization: Bearer $1" "127.0.0.1:8080$2" "${@:3}"; echo; }
     account() { api $ADMIN_TOKEN /accounts --json "{\"name\": \"$1\", \"role\": \"$2\"}" | cut -d'"' -f6; }
@@ -79,18 +80,21 @@ examples/harbor.json shows every field of a draft but the hard limits. Below, RE
 `/arrivals/:id/revisions/:number`. A list takes `limit`, up to 100, and has a `next` to pass as
 `after` if there's more.
 
+Every request but the health check gets 400 for a query name that it doesn't take, with that name in
+`field`. Approving, withdrawing and replacing a token take no body, or `{}`, and get 400 for any other.
+
 | Request | Who | What it does |
 |-|-|-|
 | `POST /accounts` | Admin | Takes a `name` and a `role` (`designer`, `reviewer` or `admin`), and returns a token |
 | `GET /accounts` | Admin | Lists the accounts |
-| `POST /accounts/:id/token` | Admin | Replaces a token. It's 409 for account 1, whose token you replace by restarting with another ADMIN_TOKEN |
+| `POST /accounts/:id/token` | Admin | Replaces a token, however busy its owner is. Their unfinished writes get 401. It's 409 for account 1, whose token you replace by restarting with another ADMIN_TOKEN |
 | `POST /arrivals` | Designer | Takes a `name` and a `draft`, which becomes revision 1 |
 | `POST /arrivals/:id/revisions` | Designer | Takes a `draft`, and the revision that it's `based_on`. It's 409 if that isn't the latest |
 | `GET /arrivals` | Any account | Lists the arrivals, each with its latest revision |
 | `GET REV` | Any account | Shows the draft |
 | `GET REV/routes` | Any account | Lists each route's verdict for each class. Filter by `verdict` or `class` |
 | `GET REV/routes/:route/classes/:class` | Any account | Shows the full report |
-| `GET REV/repair` | Any account | Finds the smallest repair. Takes `classes` and `step_ft`, and no other name |
+| `GET REV/repair` | Any account | Finds the smallest repair. Takes `classes` and `step_ft` |
 | `PUT REV/routes/:route/classes/:class/approval` | Reviewer | Approves it. It's 409 if the route is impossible |
 | `DELETE REV/routes/:route/classes/:class/approval` | Reviewer | Withdraws the approval |
 | `POST REV/approvals/copy` | Reviewer | Copies the approvals `from` an earlier revision. It's 400 for any other number |
@@ -140,12 +144,16 @@ whenever an answer is given. The end of this section says where the proofs stop.
 - **A report, a search or a repair** is worked out from the draft that was read for the URL's arrival and
   revision. A repair is for the query's step, and for just the classes that it lists.
 - **Every write checks its caller's token again** in its own transaction, before it saves anything.
-  That this check refuses a replaced token is only tested.
+  Adding an account or a revision, and adding or withdrawing approvals, also check it afterward, once
+  they've asked for that token's lock. A replacement asks for the same lock before it changes a token.
+  That the check refuses a replaced token is only tested.
+- **A revision's approvals are only added or withdrawn after asking for that revision's lock,** and a
+  copy asks to have it alone before it reads any. That the locks make writes take turns is only tested.
 
 The proofs stop at the SQL and at HTTP. They don't say that the right rows are read, that the approvals
 which were made are all stored as they were made, or that a request is parsed and a reply written
 correctly. Nor do they promise an answer, since a request may still panic, run out of time, or get 503
-by conflicting with other writes. A repair relies on a library to pair floors with ceilings. That
+while it waits for other writes. A repair relies on a library to pair floors with ceilings. That
 pairing is checked on every call, and that the check never fails is only tested.
 
 ## What the database checks
@@ -160,11 +168,17 @@ route's number.
 - That a valid copy isn't refused, the statuses of its refusals, the order of the approvals that it
   reads, and a copy's reviewer and time.
 - That every flawed draft or hard limit is refused, and the place that the refusal names.
-- That a repair's draft is accepted when it's saved, and that a bad step or query name is refused.
+- That a repair's draft is accepted when it's saved, and that a bad step is refused.
+- That every route refuses an unknown query name, and every write a body that it doesn't take. The
+  tests go by the server's own list of routes.
+- That a token is replaced at once while its owner is busy, and that a copy and another reviewer's
+  writes both succeed, with the right counts.
+- That earlier builds don't start, and that each field added to a draft has a migration to see to that.
 - That a revision from before hard limits still opens, with its reports and its approval.
 - Which of a flyable route's many lists of altitudes is given, which of several equally small
   relaxations, and which route and class a blocked pair names if several have its shortfall.
 - Paging through approvals, roles, tokens, the replies' JSON, retries and simultaneous requests.
 - The largest drafts, which test/largest.py sends the built server. A repair takes about 1 s of one
-  core, and has to take under 5 s. Copying 20,000 approvals of 200 points takes about 7 s, nearly all in
-  the database. The script needs `psql`, to add those approvals.
+  core, and has to take under 5 s. Copying 20,000 approvals of 200 points takes 7 to 10 s, nearly all
+  in the database, whether or not another reviewer is working. The token of a reviewer who's approving
+  from 64 threads has to be replaced in under 5 s. The script needs `psql`, to add those approvals.

@@ -19,8 +19,8 @@ import ./routes { Route }
 pub fn add_routes(edit router: http.Router<User>) {
   router.read("GET /arrivals/:arrival/revisions/:revision/approvals", list_approvals)
 
-  // A copy may have an approval of every route for every class. On the largest draft that takes 7
-  // s, nearly all in the database, and other writes to that revision's approvals wait for it.
+  // A copy may have an approval of every route for every class. On the largest draft that takes
+  // some 10 s, nearly all in the database, and other writes to that revision's approvals wait.
   router.with(http.Options { time_limit: 2m }, group => {
     group.change(
       "PUT /arrivals/:arrival/revisions/:revision/routes/:route/classes/:class/approval",
