@@ -9,7 +9,7 @@ import server/scenarios {
   BodyType, Reply, TestClient, anonymous, as_user, fill_in_path, kill, served_routes, start, wait,
 }
 import server/test_db
-import ./samples { harbor, harbor_one, harbor_within, with_field }
+import ./samples { harbor, harbor_within, with_field }
 import ./draft
 
 with scenarios
@@ -898,7 +898,7 @@ fn Place.altitudes(self) -> List<Int>? {
     (true, true, :jet) => none
     (true, true, :turboprop) => [15_000, 10_000, 4_000]
     (true, false, :jet) => [15_000, 11_500, 4_000]
-    (true, false, :turboprop) => [15_000, 14_000, 4_000]
+    (true, false, :turboprop) => [15_000, 12_750, 4_000]
     (false, true, :jet) => [12_000, 8_500, 4_000]
     (false, true, :turboprop) => [12_000, 10_000, 4_000]
     (false, false, :jet) => [12_000, 11_500, 4_000]
@@ -1136,7 +1136,7 @@ fn approvals_in(revision: Int) -> Reply {
 // of Ray's.
 fn with_approved(pairs: [(Int, Str)]) -> (TestClient, TestClient, TestClient) {
   (dee, ray) = (add_account("dee", :designer), add_account("ray", :reviewer))
-  expect add_arrival(dee, harbor_one()).status() == 201
+  expect add_arrival(dee, harbor).status() == 201
   for (route, class) in pairs { expect ray.put(approval(route, class), "").status() == 204 }
   (dee, ray, add_account("sue", :reviewer))
 }
@@ -1214,7 +1214,7 @@ test "a copy has its route's number in the new revision" {
   with_server(() => {
     (dee, _, sue) = with_approved([(3, "jet")])
     east: Str = `"EAST": {"legs_to": {"MERGE": {"distance_nm": 10}}}, "NORTH":`
-    expect revise(dee, 1, harbor_one().replace(`"NORTH":`, east)).status() == 201
+    expect revise(dee, 1, harbor.replace(`"NORTH":`, east)).status() == 201
     expect copy_from(sue, 1).body == counted(1, 0)
 
     copied = approvals_in(2)
@@ -1227,7 +1227,7 @@ test "a copy has its route's number in the new revision" {
 test "approvals whose route or class is gone are listed in order, and the others are copied" {
   with_server(() => {
     (dee, _, sue) = with_approved([(3, "turboprop"), (3, "jet"), (2, "jet")])
-    var smaller = json.decode<draft.Draft>(harbor_one())
+    var smaller = json.decode<draft.Draft>(harbor)
     _ = smaller.points["MERGE"].legs_to.swap_remove("RW27")
     _ = smaller.points.swap_remove("RW27")
     _ = smaller.classes.swap_remove("turboprop")
@@ -1245,7 +1245,7 @@ test "a copy never approves an impossible route, or altitudes that break a limit
     (dee, ray, sue) = with_approved(seven)
 
     // From 18,000 feet, route 2 is impossible for a jet. A turboprop needs other altitudes.
-    expect revise(dee, 1, harbor_one().replace("15000", "18000")).status() == 201
+    expect revise(dee, 1, harbor.replace("15000", "18000")).status() == 201
     expect ray.put(approval(2, "jet", revision: 2), "").status() == 409
     expect ray.put(approval(1, "turboprop", revision: 2), "").status() == 204
 
@@ -1259,7 +1259,7 @@ test "a copy never approves an impossible route, or altitudes that break a limit
 test "approvals come from just the revision that's named, and go to just the URL's" {
   with_server(() => {
     (dee, _, sue) = with_approved([(2, "jet")])
-    for based_on in 1..=2 { expect revise(dee, based_on, harbor_one()).status() == 201 }
+    for based_on in 1..=2 { expect revise(dee, based_on, harbor).status() == 201 }
     expect copy_from(sue, 2, to: 3).body == counted(0, 0)
     expect copy_from(sue, 1, to: 3).body == counted(1, 0)
     expect listed(approvals_in(2)) == "" and listed(approvals_in(3)) == "2 jet"
@@ -1269,7 +1269,7 @@ test "approvals come from just the revision that's named, and go to just the URL
 test "a copy is refused unless a reviewer names an earlier revision, and then copies nothing" {
   with_server(() => {
     (dee, ray, _) = with_approved([(2, "jet")])
-    for based_on in 1..=2 { expect revise(dee, based_on, harbor_one()).status() == 201 }
+    for based_on in 1..=2 { expect revise(dee, based_on, harbor).status() == 201 }
     rows_before = test_db.read_rows()
 
     for body in [`{}`, `{"from": null}`, `{"from": "1"}`, `{"from": 1.5}`] {
@@ -1334,7 +1334,7 @@ test "a copy that races an approval and a withdrawal counts just what it added" 
 test "a retry of a copy gets the first reply, even if that was lost" {
   with_server(() => {
     (dee, _, sue) = with_approved([(2, "jet"), (3, "jet")])
-    expect revise(dee, 1, harbor_one().replace("WEST", "EAST")).status() == 201
+    expect revise(dee, 1, harbor.replace("WEST", "EAST")).status() == 201
     keyed = sue.with_header("idempotency-key", "k")
     _ = simulate(only: [:lost_reply], () => copy_from(keyed, 1))
     expect copy_from(keyed, 1).body == counted(1, 0, `[{"route":3,"class":"jet"}]`)
@@ -1495,7 +1495,7 @@ test "a read refuses a query name that it doesn't take, but only once its caller
 test "a copy that asks for one class is refused, and copies nothing" {
   with_server(() => {
     (dee, ray, _) = with_approved([(4, "jet"), (1, "turboprop")])
-    expect revise(dee, 1, harbor_one()).status() == 201
+    expect revise(dee, 1, harbor).status() == 201
     refused = ray.post("/arrivals/1/revisions/2/approvals/copy?class=jet", `{"from": 1}`)
     expect refused.status() == 400 and refused.text_at("field") == "class"
     expect listed(approvals_in(2)) == ""

@@ -1,7 +1,9 @@
 // Drafts that several modules' tests use.
+import json
+import ./draft { Draft }
 
-// Two branches join at MERGE, which then divides for two runways. From NORTH a jet can lose 10,500
-// feet by RW09, where it would need to lose 11,000.
+// Harbor One. Two branches join at MERGE, which then divides for two runways. From NORTH a jet can
+// lose 10,500 feet by RW09, where it would need to lose 11,000.
 pub const harbor: Str = """
   \{
     "classes": \{
@@ -11,16 +13,18 @@ pub const harbor: Str = """
     "points": \{
       "NORTH": \{"lowest_ft": 15000, "legs_to": \{"MERGE": \{"distance_nm": 20}}},
       "WEST": \{"lowest_ft": 9000, "highest_ft": 12000, "legs_to": \{"MERGE": \{"distance_nm": 12.5}}},
-      "MERGE": \{"legs_to": \{"RW09": \{"distance_nm": 15}, "RW27": \{"distance_nm": 25}}},
+      "MERGE": \{"legs_to": \{"RW09": \{"distance_nm": 15},
+        "RW27": \{"distance_nm": 25, "max_descent_ft_per_nm": \{"turboprop": 350}}}},
       "RW09": \{"lowest_ft": 3000, "highest_ft": 4000},
       "RW27": \{"lowest_ft": 3000, "highest_ft": 4000}
     }
   }
   """
 
-// The draft in examples/harbor.json, where a turboprop has a limit of its own on the leg to RW27.
-pub fn harbor_one() -> Text {
-  harbor.replace(`25}`, `25, "max_descent_ft_per_nm": {"turboprop": 350}}`)
+const example: Str = embed "../examples/harbor.json"
+
+test "Harbor One is the draft in examples/harbor.json" {
+  expect json.parse(example).at("draft").decode<Draft>() == json.decode<Draft>(harbor)
 }
 
 // Harbor with a hard limit on NORTH's floor and on RW09's ceiling, which are the two that clash.
