@@ -11,27 +11,18 @@ import server/scenarios {
 import server/test_db
 import ./samples { harbor, harbor_within, with_field }
 import ./draft
+import ./scenes/helpers {
+  Listed, add_account, add_arrival, admin, admin_token, approval, approvals_in, copy_from, counted,
+  first, is_refused, listed, revise, save_repair, with_token,
+}
 
 with scenarios
-
-const admin_token: Str = "the admin's token for tests"
 
 // The test database accepts any client, so its password is empty.
 with Keys, KeyChecks =
   FakeKeys.with_keys([("DATABASE_URL", "".bytes), ("ADMIN_TOKEN", admin_token.bytes)])
 
 fn with_server(scene: fn()) { test_db.run(main, database.Migrations.steps, scene) }
-
-fn with_token(name: Str, token: Str) -> TestClient {
-  as_user(name).with_header("authorization", "Bearer {token}")
-}
-
-fn admin() -> TestClient { with_token("admin", admin_token) }
-
-fn add_account(name: Str, role: Role) -> TestClient {
-  body = json.object().put("name", name).put("role", role.name).finish()
-  with_token(name, admin().post("/accounts", body).text_at("token"))
-}
 
 // ## Accounts
 
@@ -142,10 +133,6 @@ test "an admin who's been shut out can't get back in by a request that they had 
 
 // ## Arrivals
 
-fn add_arrival(client: TestClient, draft: Str) -> Reply {
-  client.post("/arrivals", "\{\"name\": \"Harbor One\", \"draft\": {draft}}")
-}
-
 test "a designer's draft is saved for everyone to read, and outlasts a restart" {
   with_server(() => {
     (dee, ray) = (add_account("dee", :designer), add_account("ray", :reviewer))
@@ -243,10 +230,6 @@ test "a retry doesn't save a draft twice, even if a reply is lost" {
   })
 }
 
-fn revise(client: TestClient, based_on: Int, text: Str) -> Reply {
-  client.post("/arrivals/1/revisions", "\{\"based_on\": {based_on}, \"draft\": {text}}")
-}
-
 test "an edit makes a new revision, and leaves the last as it was" {
   with_server(() => {
     dee = add_account("dee", :designer)
@@ -273,15 +256,6 @@ test "when two designers edit one revision at once, one is told of the other" {
   })
 }
 
-// Sends a statement straight to the database, as a faulty route or another program might.
-fn is_refused(statement: sql.Statement) -> Bool {
-  with db.Pool = db.new_pool(), db.Db = test_db.of_scene() {
-    _ = db.execute(statement) catch _ { return true }
-  }
-
-  false
-}
-
 test "the database refuses to change or delete a revision" {
   with_server(() => {
     _ = add_arrival(add_account("dee", :designer), harbor)
@@ -292,17 +266,6 @@ test "the database refuses to change or delete a revision" {
 }
 
 // ## Review
-
-const first: Str = "/arrivals/1/revisions/1"
-
-// The route and the class of each item on a page.
-fn listed(page: Reply) -> Text {
-  List
-    .filled_by(page.int_at("items.size"), i => {
-      "{page.int_at("items.{i}.route")} {page.text_at("items.{i}.class")}"
-    })
-    .join(", ")
-}
 
 // Returns a reviewer, once a designer has saved the sample.
 fn with_harbor() -> TestClient {
@@ -549,10 +512,6 @@ test "whether a repair is blocked depends on its step and its classes" {
 }
 
 // ## Approvals
-
-fn approval(route: Int, class: Str, revision: Int = 1) -> Text {
-  "/arrivals/1/revisions/{revision}/routes/{route}/classes/{class}/approval"
-}
 
 test "a route that's impossible for one class can only be approved for another" {
   with_server(() => {
@@ -916,14 +875,6 @@ fn all_places() -> List<Place> {
   })
 }
 
-data Listed is json.Json {
-  route: Int,
-  points: List<Text>,
-  class: Text,
-  altitudes_ft: List<Int>,
-  reviewer_id: Int,
-}
-
 // The four revisions list these approvals, each with its reviewer's id, and no others.
 fn expect_approvals(client: TestClient, approved: Map<Place, Int>) {
   for (arrival, revision) in [(1, 1), (1, 2), (2, 1), (2, 2)] {
@@ -1119,19 +1070,6 @@ test "of two reviewers who withdraw one approval at once, just one does" {
 
 // ## Copying approvals
 
-fn copy_from(client: TestClient, from: Int, to: Int = 2, arrival: Int = 1) -> Reply {
-  client.post("/arrivals/{arrival}/revisions/{to}/approvals/copy", "\{\"from\": {from}}")
-}
-
-// The body of a copy's reply.
-fn counted(copied: Int, already_approved: Int, not_copied: Str = "[]") -> Text {
-  "\{\"copied\":{copied},\"already_approved\":{already_approved},\"not_copied\":{not_copied}}"
-}
-
-fn approvals_in(revision: Int) -> Reply {
-  admin().get("/arrivals/1/revisions/{revision}/approvals")
-}
-
 // Returns Dee, Ray and Sue, whose ids are 2 to 4. Revision 1 is the example, with these approvals
 // of Ray's.
 fn with_approved(pairs: [(Int, Str)]) -> (TestClient, TestClient, TestClient) {
@@ -1151,10 +1089,6 @@ const seven: List<(Int, Str)> = [
   (4, "jet"),
   (4, "turboprop"),
 ]
-
-fn save_repair(designer: TestClient) {
-  expect revise(designer, 1, designer.get("{first}/repair").json_at("draft")).status() == 201
-}
 
 test "a copy has the original's altitudes, and the reviewer and the time of the copying" {
   with_server(() => {

@@ -1,0 +1,86 @@
+// What the scenes share: the people who call the server, their requests, and how to read the
+// replies.
+import json
+import sql
+import server/db
+import server/scenarios { Reply, TestClient, as_user }
+import server/test_db
+import ../access { Role }
+
+// ## People
+
+pub const admin_token: Str = "the admin's token for tests"
+
+pub fn with_token(name: Str, token: Str) -> TestClient {
+  as_user(name).with_header("authorization", "Bearer {token}")
+}
+
+pub fn admin() -> TestClient { with_token("admin", admin_token) }
+
+pub fn add_account(name: Str, role: Role) -> TestClient {
+  body = json.object().put("name", name).put("role", role.name).finish()
+  with_token(name, admin().post("/accounts", body).text_at("token"))
+}
+
+// ## Requests
+
+pub const first: Str = "/arrivals/1/revisions/1"
+
+pub fn add_arrival(client: TestClient, draft: Str) -> Reply {
+  client.post("/arrivals", "\{\"name\": \"Harbor One\", \"draft\": {draft}}")
+}
+
+pub fn revise(client: TestClient, based_on: Int, text: Str) -> Reply {
+  client.post("/arrivals/1/revisions", "\{\"based_on\": {based_on}, \"draft\": {text}}")
+}
+
+pub fn save_repair(designer: TestClient) {
+  expect revise(designer, 1, designer.get("{first}/repair").json_at("draft")).status() == 201
+}
+
+pub fn approval(route: Int, class: Str, revision: Int = 1) -> Text {
+  "/arrivals/1/revisions/{revision}/routes/{route}/classes/{class}/approval"
+}
+
+pub fn copy_from(client: TestClient, from: Int, to: Int = 2, arrival: Int = 1) -> Reply {
+  client.post("/arrivals/{arrival}/revisions/{to}/approvals/copy", "\{\"from\": {from}}")
+}
+
+pub fn approvals_in(revision: Int) -> Reply {
+  admin().get("/arrivals/1/revisions/{revision}/approvals")
+}
+
+// ## Replies
+
+// The route and the class of each item on a page.
+pub fn listed(page: Reply) -> Text {
+  List
+    .filled_by(page.int_at("items.size"), i => {
+      "{page.int_at("items.{i}.route")} {page.text_at("items.{i}.class")}"
+    })
+    .join(", ")
+}
+
+pub data Listed is json.Json {
+  route: Int,
+  points: List<Text>,
+  class: Text,
+  altitudes_ft: List<Int>,
+  reviewer_id: Int,
+}
+
+// The body of a copy's reply.
+pub fn counted(copied: Int, already_approved: Int, not_copied: Str = "[]") -> Text {
+  "\{\"copied\":{copied},\"already_approved\":{already_approved},\"not_copied\":{not_copied}}"
+}
+
+// ## The database
+
+// Sends a statement straight to the database, as a faulty route or another program might.
+pub fn is_refused(statement: sql.Statement) -> Bool {
+  with db.Pool = db.new_pool(), db.Db = test_db.of_scene() {
+    _ = db.execute(statement) catch _ { return true }
+  }
+
+  false
+}
