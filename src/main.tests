@@ -10,10 +10,12 @@ import server/scenarios {
 }
 import server/test_db
 import ./samples { harbor, harbor_within, with_field }
+import ./access { first_admin_id }
 import ./draft
 import ./scenes/helpers {
   Listed, add_account, add_arrival, admin, admin_token, approval, approvals_in, copy_from, counted,
-  first, is_refused, listed, revise, save_repair, with_token,
+  first, second, set_up, add_staff, dee_id, ray_id, sue_id, eve_id, replace_token, is_refused,
+  listed, revise, save_repair, with_token,
 }
 
 with scenarios
@@ -42,18 +44,19 @@ test "an admin finds an account and replaces its token, which ends the last one"
   with_server(() => {
     dee = add_account("dee", :designer)
     expect dee.get("/accounts").status() == 403
-    expect dee.post("/accounts/2/token", "").status() == 403
-    expect admin().get("/accounts").json_at("items.1") == `{"id":2,"name":"dee","role":"designer"}`
-    expect admin().post("/accounts/3/token", "").status() == 404
+    expect replace_token(dee_id, by: dee).status() == 403
+    expect admin().get("/accounts").json_at("items.1")
+      == json.object().put("id", dee_id).put("name", "dee").put("role", "designer").finish()
+    expect replace_token(dee_id + 1).status() == 404
 
-    renewed = with_token("dee", admin().post("/accounts/2/token", "").text_at("token"))
+    renewed = with_token("dee", replace_token(dee_id).text_at("token"))
     expect dee.get("/arrivals").status() == 401 and renewed.get("/arrivals").status() == 200
   })
 }
 
 test "the first admin's token is a setting, so a request to replace it is refused" {
   with_server(() => {
-    refused = admin().post("/accounts/1/token", "")
+    refused = replace_token(first_admin_id)
     expect refused.status() == 409 and refused.text_at("code") == "token_is_a_setting"
     expect admin().get("/accounts").status() == 200
   })
@@ -95,8 +98,8 @@ test "each account is only ever reached by its newest token" {
     for i, step in steps {
       match step {
         :replace(id) => {
-          reply = newest[0].post("/accounts/{id}/token", "")
-          if id == 1 and reply.status() == 409 { continue }
+          reply = replace_token(id, by: newest[0])
+          if id == first_admin_id and reply.status() == 409 { continue }
           ended.push(replace(edit newest[id - 1], with_token("new", reply.text_at("token"))))
         }
         :change_setting => {
@@ -116,18 +119,20 @@ test "each account is only ever reached by its newest token" {
 
 test "an admin who's been shut out can't get back in by a request that they had begun" {
   with_server(() => {
+    _ = add_staff()
+
     // The request is signed in at once, but its body arrives after the token was replaced.
-    ada = add_account("ada", :admin).with_slow_body(1s)
+    eve = add_account("eve", :admin).with_slow_body(1s)
     (reply, _) = tasks.all(
-      () => ada.post("/accounts", `{"name": "back door", "role": "admin"}`),
+      () => eve.post("/accounts", `{"name": "back door", "role": "admin"}`),
       () => {
         wait(200ms)
-        expect admin().post("/accounts/2/token", "").status() == 201
+        expect replace_token(eve_id).status() == 201
       },
     )
 
     expect reply.status() == 401
-    expect admin().get("/accounts").int_at("items.size") == 2
+    expect admin().get("/accounts").int_at("items.size") == eve_id  // Hers is still the last.
   })
 }
 
@@ -135,7 +140,7 @@ test "an admin who's been shut out can't get back in by a request that they had 
 
 test "a designer's draft is saved for everyone to read, and outlasts a restart" {
   with_server(() => {
-    (dee, ray) = (add_account("dee", :designer), add_account("ray", :reviewer))
+    (dee, ray, _) = add_staff()
     saved = add_arrival(dee, harbor)
     expect saved.status() == 201 and saved.body == `{"arrival":1,"revision":1,"route_count":4}`
 
@@ -143,8 +148,8 @@ test "a designer's draft is saved for everyone to read, and outlasts a restart" 
     start([])
     expect ray.get("/arrivals").json_at("items")
       == `[{"id":1,"name":"Harbor One","latest_revision":1}]`
-    shown = ray.get("/arrivals/1/revisions/1")
-    expect shown.int_at("designer_id") == 2
+    shown = ray.get(first)
+    expect shown.int_at("designer_id") == dee_id
     expect json.decode<draft.Draft>(shown.json_at("draft")) == json.decode<draft.Draft>(harbor)
     expect ray.get(each("/arrivals/1/revisions/2", "/arrivals/2/revisions/1")).status() == 404
   })
@@ -184,8 +189,7 @@ test "a flawed draft is refused with the place to look, and nothing is saved" {
 
 test "hard limits are saved and shown with the draft, and a point without them shows none" {
   with_server(() => {
-    dee = add_account("dee", :designer)
-    expect add_arrival(dee, harbor_within(15_000, 4_250)).status() == 201
+    (dee, _, _) = set_up(harbor_within(15_000, 4_250))
     shown = dee.get(first)
     expect shown.int_at("draft.points.NORTH.hard_lowest_ft") == 15_000
     expect shown.int_at("draft.points.RW09.hard_highest_ft") == 4_250
@@ -241,8 +245,8 @@ test "an edit makes a new revision, and leaves the last as it was" {
     expect revise(dee, each(1, 3), harbor).text_at("code") == "stale_revision"
 
     expect dee.get("/arrivals").int_at("items.0.latest_revision") == 2
-    expect dee.get("/arrivals/1/revisions/1").int_at("draft.points.NORTH.lowest_ft") == 15_000
-    expect dee.get("/arrivals/1/revisions/2").int_at("draft.points.NORTH.lowest_ft") == 14_500
+    expect dee.get(first).int_at("draft.points.NORTH.lowest_ft") == 15_000
+    expect dee.get(second).int_at("draft.points.NORTH.lowest_ft") == 14_500
   })
 }
 
@@ -258,7 +262,7 @@ test "when two designers edit one revision at once, one is told of the other" {
 
 test "the database refuses to change or delete a revision" {
   with_server(() => {
-    _ = add_arrival(add_account("dee", :designer), harbor)
+    _ = set_up()
     expect is_refused("update revision set draft = '\{}'")
     expect is_refused("delete from revision")
     expect not is_refused("update arrival set name = 'Harbor Two'")
@@ -267,15 +271,9 @@ test "the database refuses to change or delete a revision" {
 
 // ## Review
 
-// Returns a reviewer, once a designer has saved the sample.
-fn with_harbor() -> TestClient {
-  expect add_arrival(add_account("dee", :designer), harbor).status() == 201
-  add_account("ray", :reviewer)
-}
-
 test "a reviewer lists the impossible routes, and a flyable one has its altitudes" {
   with_server(() => {
-    ray = with_harbor()
+    (_, ray, _) = set_up()
     expect ray.get("{first}/routes?verdict=impossible").json_at("items")
       == `[{"route":1,"points":["NORTH","MERGE","RW09"],"class":"jet","verdict":"impossible"}]`
 
@@ -288,7 +286,8 @@ test "a reviewer lists the impossible routes, and a flyable one has its altitude
 
 test "pages of routes leave nothing out, and repeat nothing" {
   with_server(() => {
-    (ray, path) = (with_harbor(), "{first}/routes?verdict=flyable&limit=4")
+    (_, ray, _) = set_up()
+    path = "{first}/routes?verdict=flyable&limit=4"
     page = ray.get(path)
     expect listed(page) == "1 turboprop, 2 jet, 2 turboprop, 3 jet"
     last = ray.get("{path}&after={page.text_at("next")}")
@@ -300,7 +299,7 @@ test "pages of routes leave nothing out, and repeat nothing" {
 
 test "pages of any size add up to the whole search" {
   with_server(() => {
-    ray = with_harbor()
+    (_, ray, _) = set_up()
     for filter in ["", "&class=jet", "&verdict=impossible", "&verdict=flyable&class=jet"] {
       for limit in [1, 3] {
         path = "{first}/routes?limit={limit}{filter}"
@@ -319,7 +318,7 @@ test "pages of any size add up to the whole search" {
 
 test "a reviewer sees a route's windows, or its clash and the change that mends it" {
   with_server(() => {
-    ray = with_harbor()
+    (_, ray, _) = set_up()
     flyable = ray.get("{first}/routes/2/classes/jet")
     expect flyable.text_at("verdict") == "flyable"
     expect flyable.json_at("altitudes_ft") == "[15000,11500,4000]"
@@ -337,8 +336,7 @@ test "a reviewer sees a route's windows, or its clash and the change that mends 
 
 test "a report has its blocked clashes in place of a relaxation that the hard limits rule out" {
   with_server(() => {
-    (dee, ray) = (add_account("dee", :designer), add_account("ray", :reviewer))
-    expect add_arrival(dee, harbor_within(14_750, 4_000)).status() == 201
+    (_, ray, _) = set_up(harbor_within(14_750, 4_000))
     shown = ray.get("{first}/routes/1/classes/jet")
     expect shown.text_at("verdict") == "impossible" and not shown.contains("relaxation")
     expect shown.int_at("clashes.size") == 1
@@ -348,9 +346,8 @@ test "a report has its blocked clashes in place of a relaxation that the hard li
 
 test "hard limits change no verdict, window, clash or approval" {
   with_server(() => {
-    (ray, don) = (with_harbor(), add_account("don", :designer))
-    expect revise(don, 1, harbor_within(each(none, 15_000), 4_000)).status() == 201
-    second: Str = "/arrivals/1/revisions/2"
+    (dee, ray, _) = set_up()
+    expect revise(dee, 1, harbor_within(each(none, 15_000), 4_000)).status() == 201
     for path in ["routes", "routes/1/classes/turboprop", "routes/2/classes/jet"] {
       expect ray.get("{second}/{path}").body == ray.get("{first}/{path}").body
     }
@@ -364,7 +361,7 @@ test "hard limits change no verdict, window, clash or approval" {
 
 test "restrictions on the other branches change nothing that's shown of a route" {
   with_server(() => {
-    (ray, don) = (with_harbor(), add_account("don", :designer))
+    (dee, ray, _) = set_up()
 
     // WEST and RW09 get restrictions that no flight from NORTH to RW27 could share.
     tighter = harbor
@@ -375,7 +372,7 @@ test "restrictions on the other branches change nothing that's shown of a route"
       harbor.replace("15000", "19000"),
       tighter.replace("15000", "19000"),
     ] {
-      expect revise(don, based_on + 1, text).status() == 201
+      expect revise(dee, based_on + 1, text).status() == 201
     }
 
     for (plain, changed, verdict) in [(1, 2, "flyable"), (3, 4, "impossible")] {
@@ -385,20 +382,19 @@ test "restrictions on the other branches change nothing that's shown of a route"
     }
 
     // They do bind the routes that use them.
-    expect listed(ray.get("/arrivals/1/revisions/2/routes?verdict=impossible&class=jet"))
-      == "3 jet, 4 jet"
+    expect listed(ray.get("{second}/routes?verdict=impossible&class=jet")) == "3 jet, 4 jet"
   })
 }
 
 test "a route or a class that the revision doesn't have isn't found" {
   with_server(() => {
-    ray = with_harbor()
+    (_, ray, _) = set_up()
     for route in ["0", "5", "-9223372036854775808"] {
       expect ray.get("{first}/routes/{route}/classes/jet").status() == 404
     }
 
     expect ray.get("{first}/routes/1/classes/glider").status() == 404
-    expect ray.get("/arrivals/1/revisions/2/routes").status() == 404
+    expect ray.get("{second}/routes").status() == 404
   })
 }
 
@@ -406,7 +402,7 @@ test "a route or a class that the revision doesn't have isn't found" {
 
 test "a repair has its changes and the draft that they make, and saves nothing" {
   with_server(() => {
-    ray = with_harbor()
+    (_, ray, _) = set_up()
     rows_before = test_db.read_rows()
     shown = ray.get("{first}/repair")
     expect shown.status() == 200 and shown.text_at("verdict") == "repairable"
@@ -429,7 +425,7 @@ test "a repair has its changes and the draft that they make, and saves nothing" 
 
 test "a repair is for the chosen classes, and a repeated one counts once" {
   with_server(() => {
-    ray = with_harbor()
+    (_, ray, _) = set_up()
     for classes in ["turboprop", "turboprop,turboprop"] {
       expect ray.get("{first}/repair?classes={classes}").body
         == `{"verdict":"flyable","total_ft":0,"changes":[],"draft":`
@@ -446,7 +442,7 @@ test "a repair is for the chosen classes, and a repeated one counts once" {
 
 test "a repair's query is refused unless it's all understood" {
   with_server(() => {
-    ray = with_harbor()
+    (_, ray, _) = set_up()
     for (query, field) in [
       ("classes=glider", "classes"),
       ("classes=jet,glider", "classes"),
@@ -468,15 +464,14 @@ test "a repair's query is refused unless it's all understood" {
       expect refused.status() == 400 and refused.text_at("field") == field
     }
 
-    expect ray.get("/arrivals/1/revisions/2/repair").status() == 404
+    expect ray.get("{second}/repair").status() == 404
     expect ray.get("/arrivals/2/revisions/1/repair").status() == 404
   })
 }
 
 test "once a repair's draft is saved, every route is flyable, and the hard limit is still there" {
   with_server(() => {
-    (dee, ray) = (add_account("dee", :designer), add_account("ray", :reviewer))
-    expect add_arrival(dee, harbor_within(none, 4_000)).status() == 201
+    (dee, ray, _) = set_up(harbor_within(none, 4_000))
     repair = dee.get("{first}/repair")
     lowered: Str = `[{"point":"NORTH","limit":"lowest_ft","from":15000,"to":14500}]`
     expect repair.json_at("changes") == lowered
@@ -484,7 +479,6 @@ test "once a repair's draft is saved, every route is flyable, and the hard limit
     expect ray.put(approval(1, "jet"), "").status() == 409
 
     expect revise(dee, 1, repair.json_at("draft")).status() == 201
-    second: Str = "/arrivals/1/revisions/2"
     expect ray.get(second).int_at("draft.points.RW09.hard_highest_ft") == 4_000
     expect ray.get("{second}/routes?verdict=flyable").int_at("items.size") == 8
     expect ray.get("{second}/repair").text_at("verdict") == "flyable"
@@ -494,8 +488,7 @@ test "once a repair's draft is saved, every route is flyable, and the hard limit
 
 test "whether a repair is blocked depends on its step and its classes" {
   with_server(() => {
-    dee = add_account("dee", :designer)
-    expect add_arrival(dee, harbor_within(14_750, 4_250)).status() == 201
+    (dee, _, _) = set_up(harbor_within(14_750, 4_250))
     expect dee.get("{first}/repair?step_ft=50").json_at("changes")
       == dee.get("{first}/routes/1/classes/jet").json_at("relaxation.changes")
     blocked = dee.get("{first}/repair")
@@ -505,7 +498,6 @@ test "whether a repair is blocked depends on its step and its classes" {
           + `"highest":{"point":"RW09","ft":4000},"shortfall_ft":500,"route":1,"class":"jet"}]}`
 
     expect revise(dee, 1, harbor_within(14_750, 4_000)).status() == 201
-    second: Str = "/arrivals/1/revisions/2"
     expect dee.get("{second}/repair?step_ft=1").body == blocked.body
     expect dee.get("{second}/repair?classes=turboprop").text_at("verdict") == "flyable"
   })
@@ -515,16 +507,16 @@ test "whether a repair is blocked depends on its step and its classes" {
 
 test "a route that's impossible for one class can only be approved for another" {
   with_server(() => {
-    ray = with_harbor()
+    (_, ray, sue) = set_up()
     refused = ray.put(approval(1, "jet"), "")
     expect refused.status() == 409 and refused.text_at("code") == "impossible_route"
     expect ray.put(approval(5, "jet"), "").status() == 404
     expect ray.put(approval(1, "glider"), "").status() == 404
 
     expect ray.put(approval(1, "turboprop"), "").status() == 204
-    expect add_account("roz", :reviewer).put(approval(1, "turboprop"), "").status() == 204
+    expect sue.put(approval(1, "turboprop"), "").status() == 204
     approved = ray.get("{first}/approvals")
-    expect listed(approved) == "1 turboprop" and approved.int_at("items.0.reviewer_id") == 3
+    expect listed(approved) == "1 turboprop" and approved.int_at("items.0.reviewer_id") == ray_id
     expect approved.json_at("items.0.points") == `["NORTH","MERGE","RW09"]`
     expect approved.json_at("items.0.altitudes_ft") == "[15000,10000,4000]"
     expect is_refused("update approval set class = 'jet'")
@@ -533,16 +525,8 @@ test "a route that's impossible for one class can only be approved for another" 
 
 test "only a reviewer approves a route or withdraws an approval" {
   with_server(() => {
-    ray = with_harbor()
-    for (route, class) in [(2, "jet"), (2, "turboprop"), (3, "jet")] {
-      expect ray.put(approval(route, class), "").status() == 204
-    }
-
-    for (client, status) in [
-      (anonymous(), 401),
-      (add_account("don", :designer), 403),
-      (admin(), 403),
-    ] {
+    (dee, ray, _) = set_up(approved: [(2, "jet"), (2, "turboprop"), (3, "jet")])
+    for (client, status) in [(anonymous(), 401), (dee, 403), (admin(), 403)] {
       expect client.put(approval(4, "jet"), "").status() == status
       expect client.delete(approval(2, "jet")).status() == status
     }
@@ -555,7 +539,8 @@ test "only a reviewer approves a route or withdraws an approval" {
 
 test "each revision is judged and approved by its own draft" {
   with_server(() => {
-    (ray, don) = (with_harbor(), add_account("don", :designer))
+    (_, ray, _) = set_up()
+    don = add_account("don", :designer)
     expect revise(don, 1, harbor.replace("15000", "14500")).status() == 201
     expect ray.put(approval(1, "jet", revision: 2), "").status() == 204
     expect ray.put(approval(1, "jet", revision: 1), "").status() == 409
@@ -566,7 +551,7 @@ test "each revision is judged and approved by its own draft" {
     expect ray.put(approval(2, "jet"), "").status() == 204
 
     expect listed(ray.get("{first}/approvals")) == "2 jet"
-    expect listed(ray.get("/arrivals/1/revisions/2/approvals")) == "1 jet"
+    expect listed(ray.get("{second}/approvals")) == "1 jet"
     expect listed(ray.get("/arrivals/2/revisions/1/approvals")) == ""
     expect ray.get("/arrivals/1/revisions/3/approvals").status() == 404
   })
@@ -574,16 +559,16 @@ test "each revision is judged and approved by its own draft" {
 
 test "an approval that races an edit and another approval is saved once, on its own revision" {
   with_server(() => {
-    reviewers = [with_harbor(), add_account("roz", :reviewer)]
-    don = add_account("don", :designer)
+    (dee, ray, sue) = set_up()
+    reviewers = [ray, sue]
     replies = simulate(only: [], () => tasks.map_index(3, i => {
-      if i == 2 { return revise(don, 1, harbor.replace("15000", "45000")) }
+      if i == 2 { return revise(dee, 1, harbor.replace("15000", "45000")) }
       reviewers[i].put(approval(2, "jet"), "")
     }))
 
     expect replies.map(reply => reply.status()) == [204, 204, 201]
-    expect listed(don.get("{first}/approvals")) == "2 jet"
-    expect listed(don.get("/arrivals/1/revisions/2/approvals")) == ""
+    expect listed(dee.get("{first}/approvals")) == "2 jet"
+    expect listed(dee.get("{second}/approvals")) == ""
     expect reviewers[0].put(approval(2, "jet", revision: 2), "").status() == 409
   })
 }
@@ -653,7 +638,7 @@ test "once this build has started, one from before hard limits doesn't" {
     """
   inserts = rows_from_before_hard_limits + [fixed]
   test_db.run(main, database.Migrations.steps[..11], inserts: inserts, () => {
-    report: Str = "/arrivals/1/revisions/2/routes/1/classes/jet"
+    report: Str = "{second}/routes/1/classes/jet"
     shown = admin().get(report)
     expect shown.int_at("blocked.0.shortfall_ft") == 500 and not shown.contains("relaxation")
 
@@ -698,7 +683,7 @@ fn can_insert(
   class: Str,
   altitudes: [Int],
   revision: Int = 1,
-  reviewer: Int = 3,
+  reviewer: Int = ray_id,
 ) -> Bool {
   names = points.words().map(name => copy name)
   not is_refused("""
@@ -709,9 +694,9 @@ fn can_insert(
 
 test "the database refuses an approval whose altitudes don't fly a whole route of its revision" {
   with_server(() => {
-    _ = with_harbor()
+    (dee, _, _) = set_up()
     slower = harbor.replace("12.5", `12.57, "max_descent_ft_per_nm": {"jet": 218}`)
-    expect revise(add_account("don", :designer), 1, slower).status() == 201
+    expect revise(dee, 1, slower).status() == 201
 
     // Each limit can be met to the foot, and no further.
     west: Str = "WEST MERGE RW09"
@@ -752,7 +737,7 @@ fn can_insert_among_others(
   altitudes: Str,
   revision: Int = 1,
   class: Str = "jet",
-  reviewer: Int = 3,
+  reviewer: Int = ray_id,
 ) -> Bool {
   not is_refused("""
     insert into approval (arrival_id, revision, route, class, points, altitudes_ft, reviewer_id)
@@ -768,15 +753,14 @@ fn can_insert_among_others(
 
 test "the database refuses one bad approval among good ones" {
   with_server(() => {
-    _ = with_harbor()
-    expect revise(add_account("don", :designer), 1, harbor.replace("12000", "11000")).status()
-      == 201
+    (dee, _, _) = set_up()
+    expect revise(dee, 1, harbor.replace("12000", "11000")).status() == 201
 
     (west, good) = (`{WEST,MERGE,RW09}`, `{12000,8500,4000}`)
     expect can_insert_among_others(west, good)
     expect not can_insert_among_others(west, good, revision: 2)
     expect not can_insert_among_others(west, good, class: "glider")
-    expect not can_insert_among_others(west, good, reviewer: 2)
+    expect not can_insert_among_others(west, good, reviewer: dee_id)
     for (points, altitudes) in [
       (west, `{12001,8500,4000}`),
       (west, `{8999,7000,4000}`),
@@ -800,22 +784,21 @@ test "the database refuses one bad approval among good ones" {
 
 test "the database refuses an approval in the name of an admin or a designer" {
   with_server(() => {
-    _ = with_harbor()
-    for reviewer in 1..=3 {
+    _ = set_up()
+    for reviewer in [first_admin_id, dee_id, ray_id] {
       expect can_insert("WEST MERGE RW09", "jet", [9_000, 8_000, 4_000], reviewer: reviewer)
-        == (reviewer == 3)
+        == (reviewer == ray_id)
     }
   })
 }
 
 test "a route is approved with names that mean something to SQL, and at the ends of every range" {
   with_server(() => {
-    (dee, ray) = (add_account("dee", :designer), add_account("ray", :reviewer))
     odd = `{"classes": {"0": {"max_descent_ft_per_nm": 0}}, "points": {`
       + `"NULL": {"lowest_ft": 100000, "legs_to": {"-1": {"distance_nm": 0.01}}}, `
       + `"-1": {"legs_to": {"legs_to": {"distance_nm": 10000, "max_descent_ft_per_nm": {"0": 10000}}}}, `
       + `"legs_to": {"highest_ft": -2000}}}`
-    expect add_arrival(dee, odd).status() == 201
+    (_, ray, _) = set_up(odd)
     expect ray.put(approval(1, "0"), "").status() == 204
     approved = ray.get("{first}/approvals")
     expect approved.json_at("items.0.points") == `["NULL","-1","legs_to"]`
@@ -836,12 +819,10 @@ fn Place.url(self) -> Text {
 
 // Each second revision calls WEST "EAST", and the second arrival calls RW27 "RW04". So one number
 // means another route in each of the four drafts, and each has its impossible route somewhere else.
-fn save_four_drafts() {
-  dee = add_account("dee", :designer)
+fn save_four_drafts(designer: TestClient) {
   for arrival, text in [copy harbor, harbor.replace("RW27", "RW04")] {
-    expect add_arrival(dee, text).status() == 201
-    body = "\{\"based_on\": 1, \"draft\": {text.replace("WEST", "EAST")}}"
-    expect dee.post("/arrivals/{arrival + 1}/revisions", body).status() == 201
+    expect add_arrival(designer, text).status() == 201
+    expect revise(designer, 1, text.replace("WEST", "EAST"), arrival: arrival + 1).status() == 201
   }
 }
 
@@ -910,9 +891,9 @@ fn approve_everything(reviewer: TestClient, id: Int) -> Map<Place, Int> {
 
 test "each approval has the points and altitudes of the route that its URL names" {
   with_server(() => {
-    save_four_drafts()
-    ray = add_account("ray", :reviewer)
-    approved = approve_everything(ray, 3)
+    (dee, ray, _) = add_staff()
+    save_four_drafts(dee)
+    approved = approve_everything(ray, ray_id)
     expect approved.size == 28
     expect_approvals(ray, approved)
   })
@@ -920,9 +901,9 @@ test "each approval has the points and altitudes of the route that its URL names
 
 test "a withdrawal leaves the same route and class approved on other arrivals and revisions" {
   with_server(() => {
-    save_four_drafts()
-    ray = add_account("ray", :reviewer)
-    var approved = approve_everything(ray, 3)
+    (dee, ray, _) = add_staff()
+    save_four_drafts(dee)
+    var approved = approve_everything(ray, ray_id)
     for (arrival, revision) in [(1, 2), (2, 1), (1, 1), (2, 2)] {
       place = Place { arrival, revision, route: 2, class: :turboprop }
       expect ray.delete(place.url()).status() == 204
@@ -935,9 +916,10 @@ test "a withdrawal leaves the same route and class approved on other arrivals an
 
 test "pages of approvals leave nothing out, repeat nothing, and keep to their revision" {
   with_server(() => {
-    save_four_drafts()
-    (ray, path) = (add_account("ray", :reviewer), "/arrivals/2/revisions/1/approvals?limit=2")
-    _ = approve_everything(ray, 3)
+    (dee, ray, _) = add_staff()
+    save_four_drafts(dee)
+    path: Str = "/arrivals/2/revisions/1/approvals?limit=2"
+    _ = approve_everything(ray, ray_id)
 
     // Two of these pages end between the classes of one route.
     var page = ray.get(path)
@@ -953,11 +935,9 @@ test "pages of approvals leave nothing out, repeat nothing, and keep to their re
 
 test "withdrawing the approvals on one page moves nothing off the next" {
   with_server(() => {
-    (ray, path) = (with_harbor(), "{first}/approvals?limit=2")
-    for route in 1..=4 {
-      expect ray.put(approval(route, "turboprop"), "").status() == 204
-    }
-
+    (_, ray, _) =
+      set_up(approved: [(1, "turboprop"), (2, "turboprop"), (3, "turboprop"), (4, "turboprop")])
+    path = "{first}/approvals?limit=2"
     next = ray.get(path).text_at("next")
     for route in 1..=2 {
       expect ray.delete(approval(route, "turboprop")).status() == 204
@@ -998,9 +978,9 @@ fn expect_copy(reviewer: TestClient, id: Int, arrival: OneOrTwo, edit approved: 
 
 test "a copy neither reads nor adds to another arrival's approvals" {
   with_server(() => {
-    save_four_drafts()
-    (ray, roz) = (add_account("ray", :reviewer), add_account("roz", :reviewer))
-    var approved = approve_everything(ray, 3)
+    (dee, ray, sue) = add_staff()
+    save_four_drafts(dee)
+    var approved = approve_everything(ray, ray_id)
     for (arrival, revision, route) in [(1, 1, 1), (1, 2, 3), (1, 2, 4), (2, 1, 3), (2, 2, 3)] {
       place = Place { arrival, revision, route, class: :turboprop }
       expect ray.delete(place.url()).status() == 204
@@ -1008,11 +988,11 @@ test "a copy neither reads nor adds to another arrival's approvals" {
     }
 
     for arrival in 1..=2 {
-      expect_copy(roz, 4, arrival, edit approved)
+      expect_copy(sue, sue_id, arrival, edit approved)
       expect_approvals(ray, approved)
     }
 
-    expect approved.values().count(id => id == 4) == 2
+    expect approved.values().count(id => id == sue_id) == 2
   })
 }
 
@@ -1023,8 +1003,9 @@ type Steps = List<Step> where it.size <= 16
 test "the approvals agree with a plain map, whoever approves, copies and withdraws" (steps: Steps) {
   set_time_limit(120s)
   with_server(() => {
-    save_four_drafts()
-    reviewers = [add_account("ray", :reviewer), add_account("roz", :reviewer)]
+    (dee, ray, sue) = add_staff()
+    save_four_drafts(dee)
+    (reviewers, ids) = ([ray, sue], [ray_id, sue_id])
     var approved = Map<Place, Int>()
     var place = Place { arrival: 1, revision: 2, route: 1, class: :jet }
     for step in steps {
@@ -1034,13 +1015,14 @@ test "the approvals agree with a plain map, whoever approves, copies and withdra
           is_flyable = place.altitudes() is not none
           expect reviewers[who - 1].put(place.url(), "").status()
             == if is_flyable { 204 } else { 409 }
-          if is_flyable { _ = approved.get_or_insert(place, who + 2) }
+          if is_flyable { _ = approved.get_or_insert(place, ids[who - 1]) }
         }
         :withdraw(who) => {
           status = if approved.swap_remove(place) is none { 404 } else { 204 }
           expect reviewers[who - 1].delete(place.url()).status() == status
         }
-        :copy_all(who) => expect_copy(reviewers[who - 1], who + 2, place.arrival, edit approved)
+        :copy_all(who) =>
+          expect_copy(reviewers[who - 1], ids[who - 1], place.arrival, edit approved)
         :restart => {
           kill()
           start([])
@@ -1054,11 +1036,8 @@ test "the approvals agree with a plain map, whoever approves, copies and withdra
 
 test "of two reviewers who withdraw one approval at once, just one does" {
   with_server(() => {
-    reviewers = [with_harbor(), add_account("roz", :reviewer)]
-    for route in [2, 3] {
-      expect reviewers[0].put(approval(route, "jet"), "").status() == 204
-    }
-
+    (_, ray, sue) = set_up(approved: [(2, "jet"), (3, "jet")])
+    reviewers = [ray, sue]
     statuses = simulate(
       only: [],
       () => tasks.map_index(2, i => reviewers[i].delete(approval(2, "jet")).status()),
@@ -1069,15 +1048,6 @@ test "of two reviewers who withdraw one approval at once, just one does" {
 }
 
 // ## Copying approvals
-
-// Returns Dee, Ray and Sue, whose ids are 2 to 4. Revision 1 is the example, with these approvals
-// of Ray's.
-fn with_approved(pairs: [(Int, Str)]) -> (TestClient, TestClient, TestClient) {
-  (dee, ray) = (add_account("dee", :designer), add_account("ray", :reviewer))
-  expect add_arrival(dee, harbor).status() == 201
-  for (route, class) in pairs { expect ray.put(approval(route, class), "").status() == 204 }
-  (dee, ray, add_account("sue", :reviewer))
-}
 
 // Every route and class of the example that's flyable.
 const seven: List<(Int, Str)> = [
@@ -1092,7 +1062,7 @@ const seven: List<(Int, Str)> = [
 
 test "a copy has the original's altitudes, and the reviewer and the time of the copying" {
   with_server(() => {
-    (dee, _, sue) = with_approved(seven)
+    (dee, _, sue) = set_up(approved: seven)
     save_repair(dee)
     originals = approvals_in(1)
     expect listed(approvals_in(2)) == ""
@@ -1105,14 +1075,14 @@ test "a copy has the original's altitudes, and the reviewer and the time of the 
     copied = approvals_in(2)
     expect json.decode<List<Listed>>(copied.json_at("items"))
       == json.decode<List<Listed>>(originals.json_at("items"))
-        .map(original => Listed { ..original, reviewer_id: 4 })
+        .map(original => Listed { ..original, reviewer_id: sue_id })
     for i in 0..7 {
       expect began <= json.decode<Moment>(copied.json_at("items.{i}.approved_at")) <= Clock.now()
     }
 
     expect listed(copied).starts_with("1 turboprop, 2 jet")
     expect copied.json_at("items.0.altitudes_ft") == "[15000,10000,4000]"
-    expect sue.get("/arrivals/1/revisions/2/routes/1/classes/turboprop").json_at("altitudes_ft")
+    expect sue.get("{second}/routes/1/classes/turboprop").json_at("altitudes_ft")
       == "[15000,10500,4500]"
     expect approvals_in(1).body == originals.body
   })
@@ -1120,7 +1090,7 @@ test "a copy has the original's altitudes, and the reviewer and the time of the 
 
 test "copying again changes nothing, and a copy is withdrawn like any other approval" {
   with_server(() => {
-    (dee, ray, sue) = with_approved(seven)
+    (dee, ray, sue) = set_up(approved: seven)
     save_repair(dee)
     expect copy_from(sue, 1).body == counted(7, 0)
     (originals, copied) = (approvals_in(1).body, approvals_in(2).body)
@@ -1135,18 +1105,18 @@ test "copying again changes nothing, and a copy is withdrawn like any other appr
 
 test "an approval that was there before the copying stands" {
   with_server(() => {
-    (dee, ray, sue) = with_approved(seven)
+    (dee, ray, sue) = set_up(approved: seven)
     save_repair(dee)
     expect ray.put(approval(1, "turboprop", revision: 2), "").status() == 204
     expect copy_from(sue, 1).body == counted(6, 1)
-    expect approvals_in(2).int_at("items.0.reviewer_id") == 3
+    expect approvals_in(2).int_at("items.0.reviewer_id") == ray_id
     expect approvals_in(2).json_at("items.0.altitudes_ft") == "[15000,10500,4500]"
   })
 }
 
 test "a copy has its route's number in the new revision" {
   with_server(() => {
-    (dee, _, sue) = with_approved([(3, "jet")])
+    (dee, _, sue) = set_up(approved: [(3, "jet")])
     east: Str = `"EAST": {"legs_to": {"MERGE": {"distance_nm": 10}}}, "NORTH":`
     expect revise(dee, 1, harbor.replace(`"NORTH":`, east)).status() == 201
     expect copy_from(sue, 1).body == counted(1, 0)
@@ -1160,7 +1130,7 @@ test "a copy has its route's number in the new revision" {
 
 test "approvals whose route or class is gone are listed in order, and the others are copied" {
   with_server(() => {
-    (dee, _, sue) = with_approved([(3, "turboprop"), (3, "jet"), (2, "jet")])
+    (dee, _, sue) = set_up(approved: [(3, "turboprop"), (3, "jet"), (2, "jet")])
     var smaller = json.decode<draft.Draft>(harbor)
     _ = smaller.points["MERGE"].legs_to.swap_remove("RW27")
     _ = smaller.points.swap_remove("RW27")
@@ -1176,7 +1146,7 @@ test "approvals whose route or class is gone are listed in order, and the others
 
 test "a copy never approves an impossible route, or altitudes that break a limit" {
   with_server(() => {
-    (dee, ray, sue) = with_approved(seven)
+    (dee, ray, sue) = set_up(approved: seven)
 
     // From 18,000 feet, route 2 is impossible for a jet. A turboprop needs other altitudes.
     expect revise(dee, 1, harbor.replace("15000", "18000")).status() == 201
@@ -1192,7 +1162,7 @@ test "a copy never approves an impossible route, or altitudes that break a limit
 
 test "approvals come from just the revision that's named, and go to just the URL's" {
   with_server(() => {
-    (dee, _, sue) = with_approved([(2, "jet")])
+    (dee, _, sue) = set_up(approved: [(2, "jet")])
     for based_on in 1..=2 { expect revise(dee, based_on, harbor).status() == 201 }
     expect copy_from(sue, 2, to: 3).body == counted(0, 0)
     expect copy_from(sue, 1, to: 3).body == counted(1, 0)
@@ -1202,12 +1172,12 @@ test "approvals come from just the revision that's named, and go to just the URL
 
 test "a copy is refused unless a reviewer names an earlier revision, and then copies nothing" {
   with_server(() => {
-    (dee, ray, _) = with_approved([(2, "jet")])
+    (dee, ray, _) = set_up(approved: [(2, "jet")])
     for based_on in 1..=2 { expect revise(dee, based_on, harbor).status() == 201 }
     rows_before = test_db.read_rows()
 
     for body in [`{}`, `{"from": null}`, `{"from": "1"}`, `{"from": 1.5}`] {
-      expect ray.post("/arrivals/1/revisions/2/approvals/copy", body).status() == 400
+      expect ray.post("{second}/approvals/copy", body).status() == 400
     }
 
     for from in [-1, 0, 2, 3, 4] {
@@ -1234,13 +1204,13 @@ test "an approval that the last release saved can be copied after an upgrade" {
 
 test "of two reviewers who copy at once, one adds the approvals and the other finds them there" {
   with_server(() => {
-    (dee, ray, sue) = with_approved([(2, "jet"), (3, "jet")])
+    (dee, ray, sue) = set_up(approved: [(2, "jet"), (3, "jet")])
     save_repair(dee)
     reviewers = [ray, sue]
     replies = simulate(only: [], () => tasks.map_index(2, i => copy_from(reviewers[i], 1).body))
 
     expect replies.sorted() == [counted(0, 2), counted(2, 0)]
-    winner = if replies[0] == counted(2, 0) { 3 } else { 4 }
+    winner = if replies[0] == counted(2, 0) { ray_id } else { sue_id }
     expect json.decode<List<Listed>>(approvals_in(2).json_at("items")).map(item => item.reviewer_id)
       == [winner, winner]
   })
@@ -1248,7 +1218,7 @@ test "of two reviewers who copy at once, one adds the approvals and the other fi
 
 test "a copy that races an approval and a withdrawal counts just what it added" {
   with_server(() => {
-    (dee, ray, sue) = with_approved([(1, "turboprop"), (2, "jet")])
+    (dee, ray, sue) = set_up(approved: [(1, "turboprop"), (2, "jet")])
     save_repair(dee)
     replies = simulate(only: [], () => tasks.map_index(3, i => match i {
       0 => copy_from(sue, 1)
@@ -1258,16 +1228,16 @@ test "a copy that races an approval and a withdrawal counts just what it added" 
 
     expect replies.map(reply => reply.status()) == [200, 204, 204]
     found = json.decode<List<Listed>>(approvals_in(2).json_at("items"))
-    by_sue = found.count(item => item.reviewer_id == 4)
+    by_sue = found.count(item => item.reviewer_id == sue_id)
     expect replies[0].body == counted(by_sue, found.size - by_sue)
-    expect found[0].altitudes_ft[1] == if found[0].reviewer_id == 4 { 10_000 } else { 10_500 }
+    expect found[0].altitudes_ft[1] == if found[0].reviewer_id == sue_id { 10_000 } else { 10_500 }
     expect listed(approvals_in(1)) == "1 turboprop"
   })
 }
 
 test "a retry of a copy gets the first reply, even if that was lost" {
   with_server(() => {
-    (dee, _, sue) = with_approved([(2, "jet"), (3, "jet")])
+    (dee, _, sue) = set_up(approved: [(2, "jet"), (3, "jet")])
     expect revise(dee, 1, harbor.replace("WEST", "EAST")).status() == 201
     keyed = sue.with_header("idempotency-key", "k")
     _ = simulate(only: [:lost_reply], () => copy_from(keyed, 1))
@@ -1320,9 +1290,11 @@ fn while_writes_are_slow<R: Copy + Owned>(
 
 // Ray's copy has read both revisions and added one approval, and is about to add another.
 const slow_copy: List<Sql> = [
+  "create function name_of(bigint) returns text return (select name from account where id = $1)",
   """
     create trigger linger before insert on approval for each row
-    when (new.reviewer_id = 3 and new.revision = 2 and new.class = 'jet') execute function linger()
+    when (name_of(new.reviewer_id) = 'ray' and new.revision = 2 and new.class = 'jet')
+    execute function linger()
     """,
 ]
 
@@ -1336,8 +1308,8 @@ test "whatever a reviewer does during a long copy, both succeed, and the copy do
     each((1, SampleClass.turboprop), (2, SampleClass.jet), (2, SampleClass.turboprop))
   place = Place { arrival, revision, route: route + 2 * (revision - 1), class }
   with_lingering(slow_copy, () => {
-    save_four_drafts()
-    (ray, sue) = (add_account("ray", :reviewer), add_account("sue", :reviewer))
+    (dee, ray, sue) = add_staff()
+    save_four_drafts(dee)
     var approved = Map<Place, Int>()
     for original in [
       Place { arrival: 1, revision: 1, route: 1, class: :turboprop },
@@ -1347,7 +1319,7 @@ test "whatever a reviewer does during a long copy, both succeed, and the copy do
       Place { arrival: 2, revision: 2, route: 3, class: :turboprop },
     ] {
       expect sue.put(original.url(), "").status() == 204
-      approved[original] = 4
+      approved[original] = sue_id
     }
 
     // The copy takes longer than a request's usual 30 s. Only its own revision may be held up.
@@ -1364,15 +1336,15 @@ test "whatever a reviewer does during a long copy, both succeed, and the copy do
       () => wait(40s),
     )
 
-    expect by_ray.body == copy_in_map(3, 1, edit approved)
+    expect by_ray.body == copy_in_map(ray_id, 1, edit approved)
     expect test_db.rows("select last_value from times_lingered") == [[some("1")]]
     if method == "POST" {
-      expect by_sue.body == copy_in_map(4, arrival, edit approved)
+      expect by_sue.body == copy_in_map(sue_id, arrival, edit approved)
     } else if method == "DELETE" {
       expect by_sue.status() == if approved.swap_remove(place) is none { 404 } else { 204 }
     } else {
       expect by_sue.status() == if place.altitudes() is none { 409 } else { 204 }
-      if place.altitudes() is not none { _ = approved.get_or_insert(place, 4) }
+      if place.altitudes() is not none { _ = approved.get_or_insert(place, sue_id) }
     }
 
     expect_approvals(ray, approved)
@@ -1383,7 +1355,7 @@ test "whatever a reviewer does during a long copy, both succeed, and the copy do
 
 test "an approval or a withdrawal with a body is refused, unless that's an empty object" {
   with_server(() => {
-    (_, ray, _) = with_approved([])
+    (_, ray, _) = set_up()
     url = approval(4, "jet")
     for body in [`{"altitudes_ft": [9000, 6000, 3000]}`, "junk"] {
       expect ray.put(url, body).status() == 400 and listed(approvals_in(1)) == ""
@@ -1399,17 +1371,17 @@ test "an approval or a withdrawal with a body is refused, unless that's an empty
 
 test "an admin who tries to choose a token is refused, and the last one still works" {
   with_server(() => {
-    sue = add_account("sue", :reviewer)
-    expect admin().post("/accounts/2/token", `{"token": "mine"}`).status() == 400
+    (_, _, sue) = add_staff()
+    expect admin().post("/accounts/{sue_id}/token", `{"token": "mine"}`).status() == 400
     expect sue.get("/arrivals").status() == 200
-    expect admin().post("/accounts/2/token", "").status() == 201
+    expect replace_token(sue_id).status() == 201
     expect sue.get("/arrivals").status() == 401
   })
 }
 
 test "a read refuses a query name that it doesn't take, but only once its caller is signed in" {
   with_server(() => {
-    (_, ray, _) = with_approved([(4, "jet")])
+    (_, ray, _) = set_up(approved: [(4, "jet")])
     for (path, field) in [
       ("{first}/routes?verdit=flyable", "verdit"),
       ("{first}/approvals?class=turboprop", "class"),
@@ -1428,9 +1400,9 @@ test "a read refuses a query name that it doesn't take, but only once its caller
 
 test "a copy that asks for one class is refused, and copies nothing" {
   with_server(() => {
-    (dee, ray, _) = with_approved([(4, "jet"), (1, "turboprop")])
+    (dee, ray, _) = set_up(approved: [(4, "jet"), (1, "turboprop")])
     expect revise(dee, 1, harbor).status() == 201
-    refused = ray.post("/arrivals/1/revisions/2/approvals/copy?class=jet", `{"from": 1}`)
+    refused = ray.post("{second}/approvals/copy?class=jet", `{"from": 1}`)
     expect refused.status() == 400 and refused.text_at("field") == "class"
     expect listed(approvals_in(2)) == ""
     expect copy_from(ray, 1).body == counted(2, 0)
@@ -1453,7 +1425,7 @@ test "every route that writes is among the sample writes" {
 test "no write is carried out with any part of its body ignored" {
   write = each(writes)
   with_server(() => {
-    eve = with_eve(write.role)
+    eve = sample_sender(write.role)
     rows_before = test_db.read_rows()
     members = write.body.trim_prefix("\{").trim_suffix("}")
     comma: Str = if members.is_empty() { "" } else { "," }
@@ -1523,7 +1495,7 @@ fn Sample.expect_to_take_only(self, names: [Str], client: TestClient) {
 
 test "every read but the health check refuses just the query names that it doesn't take" {
   with_server(() => {
-    eve = with_eve(:admin)
+    eve = sample_sender(:admin)
     for (method, pattern) in served_routes() {
       if method != "GET" or pattern == "/healthz" { continue }
       path = fill_in_path(pattern.replace(":class", "jet"), ["1"])[0]
@@ -1535,7 +1507,7 @@ test "every read but the health check refuses just the query names that it doesn
 test "every write refuses every query name, and changes nothing" {
   write = each(writes)
   with_server(() => {
-    eve = with_eve(write.role)
+    eve = sample_sender(write.role)
     rows_before = test_db.read_rows()
     write.expect_to_take_only([], eve)
     expect test_db.read_rows() == rows_before
@@ -1547,11 +1519,11 @@ test "every write refuses every query name, and changes nothing" {
 // A request, and a role that may send it.
 data Sample { role: Role, method: Text, path: Text, body: Text }
 
-// Each of these succeeds after `with_eve`.
+// Each of these succeeds if it's sent by the `sample_sender` of its role.
 const writes: List<Sample> = [
   (Role.admin, "POST", "/accounts", `{"name": "eve", "role": "admin"}`),
-  (Role.admin, "POST", "/accounts/3/token", `{}`),
-  (Role.admin, "POST", "/accounts/4/token", `{}`),
+  (Role.admin, "POST", "/accounts/{ray_id}/token", `{}`),
+  (Role.admin, "POST", "/accounts/{eve_id}/token", `{}`),
   (Role.designer, "POST", "/arrivals", `{"name": "Harbor Two", "draft": DRAFT}`),
   (Role.designer, "POST", "/arrivals/1/revisions", `{"based_on": 2, "draft": DRAFT}`),
   (Role.reviewer, "PUT", "/arrivals/1/revisions/1/routes/3/classes/jet/approval", `{}`),
@@ -1566,23 +1538,22 @@ const writes: List<Sample> = [
 
 fn Sample.send_as(self, client: TestClient) -> Reply { client.call(@method, @path, @body) }
 
-// Returns Eve, whose id is 4, once Harbor has two revisions and an approval.
-fn with_eve(role: Role) -> TestClient {
-  dee = add_account("dee", :designer)
-  expect add_arrival(dee, harbor).status() == 201 and revise(dee, 1, harbor).status() == 201
-  expect add_account("ray", :reviewer).put(approval(2, "jet"), "").status() == 204
+// Returns Eve, once Harbor One has two revisions and an approval.
+fn sample_sender(role: Role) -> TestClient {
+  (dee, _, _) = set_up(approved: [(2, "jet")])
+  expect revise(dee, 1, harbor).status() == 201
   add_account("eve", role)
 }
 
 test "no write saves anything once its token has been replaced" {
   write = each(writes)
   with_server(() => {
-    slow = with_eve(write.role).with_slow_body(1s)
+    slow = sample_sender(write.role).with_slow_body(1s)
     (reply, rows_before) = tasks.all(
       () => write.send_as(slow),
       () => {
         wait(200ms)
-        expect admin().post("/accounts/4/token", "").status() == 201
+        expect replace_token(eve_id).status() == 201
         test_db.read_rows()
       },
     )
@@ -1600,7 +1571,7 @@ const slow_writes: List<Sql> = [
 
 // Everything but Eve's account.
 const other_rows: Sql = """
-  select account::text from account where id <> 4 union all select arrival::text from arrival
+  select account::text from account where id <> {eve_id} union all select arrival::text from arrival
   union all select revision::text from revision union all select approval::text from approval order by 1
   """
 
@@ -1611,12 +1582,12 @@ test "a token is replaced at once, and its writes save nothing, however many and
   // Twenty are more than the server has connections.
   count = each(1, 20)
   with_lingering(slow_writes, () => {
-    eve = with_eve(write.role)
+    eve = sample_sender(write.role)
     others_before = test_db.rows(other_rows)
     replies = while_writes_are_slow(
       () => tasks.map_index(count, _ => write.send_as(eve)),
       () => {
-        replaced = admin().with_timeout(5s).post("/accounts/4/token", "")
+        replaced = replace_token(eve_id, by: admin().with_timeout(5s))
         expect replaced.end is :status(201)
         expect write.send_as(eve).status() == 401
         expect with_token("eve", replaced.text_at("token")).get("/arrivals").status() == 200
@@ -1636,12 +1607,12 @@ const slow_commit: List<Sql> = [
 
 test "a replacement waits for a write that's committing, and a later write can't pass it" {
   with_lingering(slow_commit, () => {
-    eve = with_eve(:reviewer)
+    eve = sample_sender(:reviewer)
     statuses = while_writes_are_slow(
       () => tasks.map_index(3, i => {
         wait(200ms * i)
         if i != 1 { return eve.put(approval(3 + i / 2, "jet"), "").status() }
-        replaced = admin().post("/accounts/4/token", "")
+        replaced = replace_token(eve_id)
         expect listed(approvals_in(1)) == "2 jet, 3 jet"
         replaced.status()
       }),
@@ -1654,18 +1625,20 @@ test "a replacement waits for a write that's committing, and a later write can't
 
 test "an admin who replaces their own token while being shut out stays out" {
   with_server(() => {
-    admins = [admin(), add_account("ada", :admin)]
+    _ = add_staff()
+    admins = [admin(), add_account("eve", :admin)]
     replies =
-      simulate(only: [], () => tasks.map_index(2, i => admins[i].post("/accounts/2/token", "")))
+      simulate(only: [], () => tasks.map_index(2, i => replace_token(eve_id, by: admins[i])))
     expect with_token("new", replies[0].text_at("token")).get("/accounts").status() == 200
     expect replies[1].status() == 401
-      or with_token("ada", replies[1].text_at("token")).get("/accounts").status() == 401
+      or with_token("eve", replies[1].text_at("token")).get("/accounts").status() == 401
   })
 }
 
 test "every role reads the facility's arrivals, and a stranger reads nothing" {
   with_server(() => {
-    members = [with_harbor(), add_account("don", :designer), admin()]
+    (_, ray, _) = set_up()
+    members = [ray, add_account("don", :designer), admin()]
     paths: List<Text> = [
       "/arrivals",
       first,

@@ -6,6 +6,7 @@ import server/db
 import server/scenarios { Reply, TestClient, as_user }
 import server/test_db
 import ../access { Role }
+import ../samples { harbor }
 
 // ## People
 
@@ -22,16 +23,34 @@ pub fn add_account(name: Str, role: Role) -> TestClient {
   with_token(name, admin().post("/accounts", body).text_at("token"))
 }
 
+// Every scene adds its accounts in this order, so they have these ids. Eve comes after the staff,
+// with whichever role the scene needs.
+pub const dee_id = 2
+pub const ray_id = 3
+pub const sue_id = 4
+pub const eve_id = 5
+
+// Returns Dee, who's a designer, and Ray and Sue, who are reviewers.
+pub fn add_staff() -> (TestClient, TestClient, TestClient) {
+  (add_account("dee", :designer), add_account("ray", :reviewer), add_account("sue", :reviewer))
+}
+
 // ## Requests
 
+pub fn replace_token(id: Int, by: TestClient = admin()) -> Reply {
+  by.post("/accounts/{id}/token", "")
+}
+
+// The first arrival's first two revisions.
 pub const first: Str = "/arrivals/1/revisions/1"
+pub const second: Str = "/arrivals/1/revisions/2"
 
 pub fn add_arrival(client: TestClient, draft: Str) -> Reply {
   client.post("/arrivals", "\{\"name\": \"Harbor One\", \"draft\": {draft}}")
 }
 
-pub fn revise(client: TestClient, based_on: Int, text: Str) -> Reply {
-  client.post("/arrivals/1/revisions", "\{\"based_on\": {based_on}, \"draft\": {text}}")
+pub fn revise(client: TestClient, based_on: Int, draft: Str, arrival: Int = 1) -> Reply {
+  client.post("/arrivals/{arrival}/revisions", "\{\"based_on\": {based_on}, \"draft\": {draft}}")
 }
 
 pub fn save_repair(designer: TestClient) {
@@ -48,6 +67,18 @@ pub fn copy_from(client: TestClient, from: Int, to: Int = 2, arrival: Int = 1) -
 
 pub fn approvals_in(revision: Int) -> Reply {
   admin().get("/arrivals/1/revisions/{revision}/approvals")
+}
+
+// Returns the staff, once Dee has saved the draft as arrival 1, and Ray has approved these of its
+// routes and classes.
+pub fn set_up(
+  draft: Str = harbor,
+  approved: [(Int, Str)] = [],
+) -> (TestClient, TestClient, TestClient) {
+  (dee, ray, sue) = add_staff()
+  expect add_arrival(dee, draft).status() == 201
+  for (route, class) in approved { expect ray.put(approval(route, class), "").status() == 204 }
+  (dee, ray, sue)
 }
 
 // ## Replies
