@@ -13,9 +13,9 @@ import ./samples { harbor, harbor_within, with_field }
 import ./access { first_admin_id }
 import ./draft
 import ./scenes/helpers {
-  Listed, add_account, add_arrival, admin, admin_token, approval, approvals_in, copy_from, counted,
-  first, second, set_up, add_staff, dee_id, ray_id, sue_id, eve_id, replace_token, is_refused,
-  listed, revise, save_repair, with_token,
+  Listed, add_account, add_arrival, admin, admin_token, approval_url, approve, withdraw,
+  approvals_in, copy_from, counted, first, second, set_up, add_staff, dee_id, ray_id, sue_id,
+  eve_id, replace_token, is_refused, listed, revise, save_repair, with_token,
 }
 
 with scenarios
@@ -354,8 +354,8 @@ test "hard limits change no verdict, window, clash or approval" {
 
     expect ray.get("{second}/routes/1/classes/jet").json_at("clashes")
       == ray.get("{first}/routes/1/classes/jet").json_at("clashes")
-    expect ray.put(approval(1, "jet", revision: 2), "").status() == 409
-    expect ray.put(approval(1, "turboprop", revision: 2), "").status() == 204
+    expect approve(ray, 1, "jet", revision: 2).status() == 409
+    expect approve(ray, 1, "turboprop", revision: 2).status() == 204
   })
 }
 
@@ -476,7 +476,7 @@ test "once a repair's draft is saved, every route is flyable, and the hard limit
     lowered: Str = `[{"point":"NORTH","limit":"lowest_ft","from":15000,"to":14500}]`
     expect repair.json_at("changes") == lowered
     expect ray.get("{first}/routes/1/classes/jet").json_at("relaxation.changes") == lowered
-    expect ray.put(approval(1, "jet"), "").status() == 409
+    expect approve(ray, 1, "jet").status() == 409
 
     expect revise(dee, 1, repair.json_at("draft")).status() == 201
     expect ray.get(second).int_at("draft.points.RW09.hard_highest_ft") == 4_000
@@ -508,13 +508,13 @@ test "whether a repair is blocked depends on its step and its classes" {
 test "a route that's impossible for one class can only be approved for another" {
   with_server(() => {
     (_, ray, sue) = set_up()
-    refused = ray.put(approval(1, "jet"), "")
+    refused = approve(ray, 1, "jet")
     expect refused.status() == 409 and refused.text_at("code") == "impossible_route"
-    expect ray.put(approval(5, "jet"), "").status() == 404
-    expect ray.put(approval(1, "glider"), "").status() == 404
+    expect approve(ray, 5, "jet").status() == 404
+    expect approve(ray, 1, "glider").status() == 404
 
-    expect ray.put(approval(1, "turboprop"), "").status() == 204
-    expect sue.put(approval(1, "turboprop"), "").status() == 204
+    expect approve(ray, 1, "turboprop").status() == 204
+    expect approve(sue, 1, "turboprop").status() == 204
     approved = ray.get("{first}/approvals")
     expect listed(approved) == "1 turboprop" and approved.int_at("items.0.reviewer_id") == ray_id
     expect approved.json_at("items.0.points") == `["NORTH","MERGE","RW09"]`
@@ -527,12 +527,12 @@ test "only a reviewer approves a route or withdraws an approval" {
   with_server(() => {
     (dee, ray, _) = set_up(approved: [(2, "jet"), (2, "turboprop"), (3, "jet")])
     for (client, status) in [(anonymous(), 401), (dee, 403), (admin(), 403)] {
-      expect client.put(approval(4, "jet"), "").status() == status
-      expect client.delete(approval(2, "jet")).status() == status
+      expect approve(client, 4, "jet").status() == status
+      expect withdraw(client, 2, "jet").status() == status
     }
 
-    expect ray.delete(approval(2, "jet")).status() == 204
-    expect ray.delete(approval(2, "jet")).status() == 404
+    expect withdraw(ray, 2, "jet").status() == 204
+    expect withdraw(ray, 2, "jet").status() == 404
     expect listed(ray.get("{first}/approvals")) == "2 turboprop, 3 jet"
   })
 }
@@ -542,13 +542,13 @@ test "each revision is judged and approved by its own draft" {
     (_, ray, _) = set_up()
     don = add_account("don", :designer)
     expect revise(don, 1, harbor.replace("15000", "14500")).status() == 201
-    expect ray.put(approval(1, "jet", revision: 2), "").status() == 204
-    expect ray.put(approval(1, "jet", revision: 1), "").status() == 409
-    expect ray.delete(approval(1, "jet", revision: 1)).status() == 404
+    expect approve(ray, 1, "jet", revision: 2).status() == 204
+    expect approve(ray, 1, "jet", revision: 1).status() == 409
+    expect withdraw(ray, 1, "jet", revision: 1).status() == 404
 
     expect add_arrival(don, harbor.replace("15000", "45000")).int_at("arrival") == 2
-    expect ray.put("/arrivals/2/revisions/1/routes/2/classes/jet/approval", "").status() == 409
-    expect ray.put(approval(2, "jet"), "").status() == 204
+    expect approve(ray, 2, "jet", arrival: 2).status() == 409
+    expect approve(ray, 2, "jet").status() == 204
 
     expect listed(ray.get("{first}/approvals")) == "2 jet"
     expect listed(ray.get("{second}/approvals")) == "1 jet"
@@ -563,13 +563,13 @@ test "an approval that races an edit and another approval is saved once, on its 
     reviewers = [ray, sue]
     replies = simulate(only: [], () => tasks.map_index(3, i => {
       if i == 2 { return revise(dee, 1, harbor.replace("15000", "45000")) }
-      reviewers[i].put(approval(2, "jet"), "")
+      approve(reviewers[i], 2, "jet")
     }))
 
     expect replies.map(reply => reply.status()) == [204, 204, 201]
     expect listed(dee.get("{first}/approvals")) == "2 jet"
     expect listed(dee.get("{second}/approvals")) == ""
-    expect reviewers[0].put(approval(2, "jet", revision: 2), "").status() == 409
+    expect approve(reviewers[0], 2, "jet", revision: 2).status() == 409
   })
 }
 
@@ -609,7 +609,7 @@ test "a revision from before hard limits keeps its approval and its reports, and
         + `"altitudes_ft":[15000,9000,4500]}}`
     expect roz.get("{first}/repair").json_at("changes")
       == `[{"point":"RW09","limit":"highest_ft","from":4000,"to":4500}]`
-    expect roz.put(approval(2, "jet"), "").status() == 204
+    expect approve(roz, 2, "jet").status() == 204
     expect listed(roz.get("{first}/approvals")) == "1 turboprop, 2 jet"
   })
 }
@@ -676,19 +676,27 @@ test "no build can start that would skip a field of a stored draft" {
   })
 }
 
-// Adds an approval of the first arrival straight to the database, and returns false if it's
-// refused.
-fn can_insert(
-  points: Str,
-  class: Str,
-  altitudes: [Int],
+// An approval of the first arrival. Its arrays are as Postgres writes them, so they can be
+// malformed.
+data Inserted {
+  points: Text = `{WEST,MERGE,RW09}`,
+  altitudes: Text,
+  class: Text = "jet",
   revision: Int = 1,
-  reviewer: Int = ray_id,
-) -> Bool {
-  names = points.words().map(name => copy name)
+  reviewer_id: Int = ray_id,
+}
+
+// Adds the rows straight to the database, by one statement, and returns false if that's refused.
+fn can_insert(rows: [Inserted]) -> Bool {
   not is_refused("""
     insert into approval (arrival_id, revision, route, class, points, altitudes_ft, reviewer_id)
-    select 1, {revision}, count(*) + 1, {class}, {names}::text[], {altitudes}::bigint[], {reviewer} from approval
+    select 1, revision, (select count(*) from approval) + place, class, points::text[],
+      altitudes::bigint[], reviewer_id
+    from unnest(
+      {rows.map(row => row.revision)}::bigint[], {rows.map(row => row.class)}::text[],
+      {rows.map(row => row.points)}::text[], {rows.map(row => row.altitudes)}::text[],
+      {rows.map(row => row.reviewer_id)}::bigint[]
+    ) with ordinality as added (revision, class, points, altitudes, reviewer_id, place)
     """)
 }
 
@@ -698,57 +706,43 @@ test "the database refuses an approval whose altitudes don't fly a whole route o
     slower = harbor.replace("12.5", `12.57, "max_descent_ft_per_nm": {"jet": 218}`)
     expect revise(dee, 1, slower).status() == 201
 
-    // Each limit can be met to the foot, and no further.
-    west: Str = "WEST MERGE RW09"
-    expect can_insert(west, "jet", [12_000, 8_250, 3_750])
-    expect not can_insert(west, "jet", [12_000, 8_249, 3_750])
-    expect not can_insert(west, "jet", [12_000, 8_250, 3_749])
-    expect can_insert(west, "turboprop", [12_000, 8_249, 3_749])
-    expect can_insert(west, "turboprop", [9_000, 9_000, 3_000])
-    expect not can_insert(west, "turboprop", [9_000, 9_001, 4_000])
-    expect not can_insert(west, "turboprop", [8_999, 8_000, 3_000])
-    expect not can_insert(west, "turboprop", [12_001, 9_000, 4_000])
-    expect not can_insert(west, "turboprop", [9_000, 8_000, 2_999])
-    expect not can_insert(west, "turboprop", [9_000, 8_000, 4_001])
+    for (revision, class, altitudes, is_allowed) in [
+      // Each limit from WEST to RW09 can be met to the foot, and no further.
+      (1, "jet", `{12000,8250,3750}`, true),
+      (1, "jet", `{12000,8249,3750}`, false),
+      (1, "jet", `{12000,8250,3749}`, false),
+      (1, "turboprop", `{12000,8249,3749}`, true),
+      (1, "turboprop", `{9000,9000,3000}`, true),
+      (1, "turboprop", `{9000,9001,4000}`, false),
+      (1, "turboprop", `{8999,8000,3000}`, false),
+      (1, "turboprop", `{12001,9000,4000}`, false),
+      (1, "turboprop", `{9000,8000,2999}`, false),
+      (1, "turboprop", `{9000,8000,4001}`, false),
+      (1, "glider", `{9000,8000,4000}`, false),
+      // In the second revision, a jet can lose only 2,740.26 feet on the first leg.
+      (2, "jet", `{11000,8260,4000}`, true),
+      (2, "jet", `{11000,8259,4000}`, false),
+      (1, "jet", `{11000,8259,4000}`, true),
+      (2, "turboprop", `{11000,8259,4000}`, true),
+    ] {
+      expect can_insert([Inserted { altitudes, class, revision }]) == is_allowed
+    }
 
-    // In the second revision, a jet can lose only 2,740.26 feet on the first leg.
-    expect can_insert(west, "jet", [11_000, 8_260, 4_000], revision: 2)
-    expect not can_insert(west, "jet", [11_000, 8_259, 4_000], revision: 2)
-    expect can_insert(west, "jet", [11_000, 8_259, 4_000], revision: 1)
-    expect can_insert(west, "turboprop", [11_000, 8_259, 4_000], revision: 2)
-
-    // An impossible route can't be let in by parts.
-    expect not can_insert("NORTH MERGE RW09", "jet", [15_000, 9_000, 4_000])
-    expect not can_insert("NORTH MERGE RW09", "jet", [15_000, 9_000])
-    expect not can_insert("NORTH MERGE", "jet", [15_000, 9_000])
-    expect not can_insert("MERGE RW09", "jet", [8_000, 4_000])
-    expect not can_insert("NORTH RW09", "jet", [15_000, 4_000])
-    expect not can_insert("", "jet", [])
-
-    expect not can_insert(west, "jet", [9_000, 8_000, 4_000, 4_000])
-    expect not can_insert("EAST MERGE RW09", "jet", [9_000, 8_000, 4_000])
-    expect not can_insert(west, "glider", [9_000, 8_000, 4_000])
+    for (points, altitudes) in [
+      // An impossible route can't be let in by parts.
+      (`{NORTH,MERGE,RW09}`, `{15000,9000,4000}`),
+      (`{NORTH,MERGE,RW09}`, `{15000,9000}`),
+      (`{NORTH,MERGE}`, `{15000,9000}`),
+      (`{MERGE,RW09}`, `{8000,4000}`),
+      (`{NORTH,RW09}`, `{15000,4000}`),
+      (`{}`, `{}`),
+      // These have an altitude too many, and a point that isn't the draft's.
+      (`{WEST,MERGE,RW09}`, `{9000,8000,4000,4000}`),
+      (`{EAST,MERGE,RW09}`, `{9000,8000,4000}`),
+    ] {
+      expect not can_insert([Inserted { points, altitudes }])
+    }
   })
-}
-
-// Adds three approvals by one statement. The first two are good ones, for revisions 1 and 2.
-fn can_insert_among_others(
-  points: Str,
-  altitudes: Str,
-  revision: Int = 1,
-  class: Str = "jet",
-  reviewer: Int = ray_id,
-) -> Bool {
-  not is_refused("""
-    insert into approval (arrival_id, revision, route, class, points, altitudes_ft, reviewer_id)
-    select 1, revision, (select count(*) from approval) + place, class, points, altitudes, reviewer
-    from (values
-      (1, 1, 'jet', array['WEST', 'MERGE', 'RW09'], array[10000, 7000, 3500]::bigint[], 3),
-      (2, 2, 'jet', array['WEST', 'MERGE', 'RW09'], array[10000, 7000, 3500]::bigint[], 3),
-      (3, {revision}::bigint, {class}::text, {points}::text::text[],
-        {altitudes}::text::bigint[], {reviewer}::bigint)
-    ) as added (place, revision, class, points, altitudes, reviewer)
-    """)
 }
 
 test "the database refuses one bad approval among good ones" {
@@ -756,11 +750,14 @@ test "the database refuses one bad approval among good ones" {
     (dee, _, _) = set_up()
     expect revise(dee, 1, harbor.replace("12000", "11000")).status() == 201
 
-    (west, good) = (`{WEST,MERGE,RW09}`, `{12000,8500,4000}`)
-    expect can_insert_among_others(west, good)
-    expect not can_insert_among_others(west, good, revision: 2)
-    expect not can_insert_among_others(west, good, class: "glider")
-    expect not can_insert_among_others(west, good, reviewer: dee_id)
+    others = [1, 2].map(revision => Inserted { altitudes: `{10000,7000,3500}`, revision })
+    good = Inserted { altitudes: `{12000,8500,4000}` }
+    expect can_insert(others + [good])
+    expect not can_insert(others + [Inserted { ..good, revision: 2 }])
+    expect not can_insert(others + [Inserted { ..good, class: "glider" }])
+    expect not can_insert(others + [Inserted { ..good, reviewer_id: dee_id }])
+
+    west: Str = `{WEST,MERGE,RW09}`
     for (points, altitudes) in [
       (west, `{12001,8500,4000}`),
       (west, `{8999,7000,4000}`),
@@ -775,7 +772,7 @@ test "the database refuses one bad approval among good ones" {
       (west, `[2:4]={10000,7000,3500}`),
       (west, `{{10000,7000,3500}}`),
     ] {
-      expect not can_insert_among_others(points, altitudes)
+      expect not can_insert(others + [Inserted { points, altitudes }])
     }
 
     expect listed(approvals_in(1)) == "1 jet, 3 jet" and listed(approvals_in(2)) == "2 jet"
@@ -785,9 +782,9 @@ test "the database refuses one bad approval among good ones" {
 test "the database refuses an approval in the name of an admin or a designer" {
   with_server(() => {
     _ = set_up()
-    for reviewer in [first_admin_id, dee_id, ray_id] {
-      expect can_insert("WEST MERGE RW09", "jet", [9_000, 8_000, 4_000], reviewer: reviewer)
-        == (reviewer == ray_id)
+    for reviewer_id in [first_admin_id, dee_id, ray_id] {
+      expect can_insert([Inserted { altitudes: `{9000,8000,4000}`, reviewer_id }])
+        == (reviewer_id == ray_id)
     }
   })
 }
@@ -799,7 +796,7 @@ test "a route is approved with names that mean something to SQL, and at the ends
       + `"-1": {"legs_to": {"legs_to": {"distance_nm": 10000, "max_descent_ft_per_nm": {"0": 10000}}}}, `
       + `"legs_to": {"highest_ft": -2000}}}`
     (_, ray, _) = set_up(odd)
-    expect ray.put(approval(1, "0"), "").status() == 204
+    expect approve(ray, 1, "0").status() == 204
     approved = ray.get("{first}/approvals")
     expect approved.json_at("items.0.points") == `["NULL","-1","legs_to"]`
     expect approved.json_at("items.0.altitudes_ft") == "[100000,100000,-2000]"
@@ -813,8 +810,12 @@ type RouteNumber = Int where 1 <= it <= 4
 type SampleClass = jet | turboprop
 data Place { arrival: OneOrTwo, revision: OneOrTwo, route: RouteNumber, class: SampleClass }
 
-fn Place.url(self) -> Text {
-  "/arrivals/{@arrival}/revisions/{@revision}/routes/{@route}/classes/{@class.name}/approval"
+fn Place.approve_as(self, client: TestClient) -> Reply {
+  approve(client, @route, @class.name, @revision, @arrival)
+}
+
+fn Place.withdraw_as(self, client: TestClient) -> Reply {
+  withdraw(client, @route, @class.name, @revision, @arrival)
 }
 
 // Each second revision calls WEST "EAST", and the second arrival calls RW27 "RW04". So one number
@@ -856,13 +857,51 @@ fn all_places() -> List<Place> {
   })
 }
 
-// The four revisions list these approvals, each with its reviewer's id, and no others.
-fn expect_approvals(client: TestClient, approved: Map<Place, Int>) {
+// The approvals that there should be, each with its reviewer's id.
+data Model { approved: Map<Place, Int> = Map() }
+
+// These two return the right status.
+fn Model.approve(edit self, place: Place, reviewer_id: Int) -> Int {
+  if place.altitudes() is none { return 409 }
+  _ = @approved.get_or_insert(place, reviewer_id)
+  204
+}
+
+fn Model.withdraw(edit self, place: Place) -> Int {
+  if @approved.swap_remove(place) is none { 404 } else { 204 }
+}
+
+// Copies an arrival's approvals from revision 1 to 2, and returns the right reply. Both revisions
+// have the routes from NORTH, with the same limits, and only the first has those from WEST.
+fn Model.copy_all(edit self, arrival: OneOrTwo, reviewer_id: Int) -> Text {
+  var copied = 0, already_approved = 0, not_copied = List<Text>()
+  for place in all_places() {
+    if place.arrival != arrival or place.revision != 1 or not @approved.has(place) { continue }
+    same = all_places().filter(other => {
+      (other.arrival, other.revision, other.class) == (arrival, 2, place.class)
+        and other.points() == place.points()
+    })
+
+    match same.first() {
+      none => not_copied.push("\{\"route\":{place.route},\"class\":\"{place.class.name}\"}")
+      some(target) if @approved.has(target) => already_approved += 1
+      some(target) => {
+        @approved[target] = reviewer_id
+        copied += 1
+      }
+    }
+  }
+
+  counted(copied, already_approved, "[{not_copied.join(",")}]")
+}
+
+// The server lists these approvals for the four revisions, and no others.
+fn Model.expect_to_be_listed(self, client: TestClient) {
   for (arrival, revision) in [(1, 1), (1, 2), (2, 1), (2, 2)] {
     var expected = List<Listed>()
     for place in all_places() {
       if place.arrival != arrival or place.revision != revision { continue }
-      reviewer_id = approved.get(place) else continue
+      reviewer_id = @approved.get(place) else continue
       expected.push(Listed {
         route: place.route,
         points: place.points().map(name => copy name),
@@ -877,25 +916,23 @@ fn expect_approvals(client: TestClient, approved: Map<Place, Int>) {
   }
 }
 
-// Asks for every approval there could be, and returns those that should have been saved.
-fn approve_everything(reviewer: TestClient, id: Int) -> Map<Place, Int> {
-  var approved = Map<Place, Int>()
+// Has Ray ask for every approval there could be, and returns those that should have been saved.
+fn approve_everything(ray: TestClient) -> Model {
+  var model = Model {}
   for place in all_places() {
-    is_flyable = place.altitudes() is not none
-    expect reviewer.put(place.url(), "").status() == if is_flyable { 204 } else { 409 }
-    if is_flyable { approved[place] = id }
+    expect place.approve_as(ray).status() == model.approve(place, ray_id)
   }
 
-  approved
+  model
 }
 
 test "each approval has the points and altitudes of the route that its URL names" {
   with_server(() => {
     (dee, ray, _) = add_staff()
     save_four_drafts(dee)
-    approved = approve_everything(ray, ray_id)
-    expect approved.size == 28
-    expect_approvals(ray, approved)
+    model = approve_everything(ray)
+    expect model.approved.size == 28
+    model.expect_to_be_listed(ray)
   })
 }
 
@@ -903,13 +940,13 @@ test "a withdrawal leaves the same route and class approved on other arrivals an
   with_server(() => {
     (dee, ray, _) = add_staff()
     save_four_drafts(dee)
-    var approved = approve_everything(ray, ray_id)
+    var model = approve_everything(ray)
     for (arrival, revision) in [(1, 2), (2, 1), (1, 1), (2, 2)] {
       place = Place { arrival, revision, route: 2, class: :turboprop }
-      expect ray.delete(place.url()).status() == 204
-      expect ray.delete(place.url()).status() == 404
-      _ = approved.swap_remove(place)
-      expect_approvals(ray, approved)
+      expect place.withdraw_as(ray).status() == 204
+      expect place.withdraw_as(ray).status() == 404
+      _ = model.withdraw(place)
+      model.expect_to_be_listed(ray)
     }
   })
 }
@@ -919,7 +956,7 @@ test "pages of approvals leave nothing out, repeat nothing, and keep to their re
     (dee, ray, _) = add_staff()
     save_four_drafts(dee)
     path: Str = "/arrivals/2/revisions/1/approvals?limit=2"
-    _ = approve_everything(ray, ray_id)
+    _ = approve_everything(ray)
 
     // Two of these pages end between the classes of one route.
     var page = ray.get(path)
@@ -939,60 +976,29 @@ test "withdrawing the approvals on one page moves nothing off the next" {
       set_up(approved: [(1, "turboprop"), (2, "turboprop"), (3, "turboprop"), (4, "turboprop")])
     path = "{first}/approvals?limit=2"
     next = ray.get(path).text_at("next")
-    for route in 1..=2 {
-      expect ray.delete(approval(route, "turboprop")).status() == 204
-    }
+    for route in 1..=2 { expect withdraw(ray, route, "turboprop").status() == 204 }
 
     expect listed(ray.get("{path}&after={next}")) == "3 turboprop, 4 turboprop"
   })
-}
-
-// Copies an arrival's approvals from revision 1 to 2 in the map, and returns the right reply. Both
-// revisions have the routes from NORTH, with the same limits, and only the first has those from
-// WEST.
-fn copy_in_map(id: Int, arrival: OneOrTwo, edit approved: Map<Place, Int>) -> Text {
-  var copied = 0, already_approved = 0, not_copied = List<Text>()
-  for place in all_places() {
-    if place.arrival != arrival or place.revision != 1 or not approved.has(place) { continue }
-    same = all_places().filter(other => {
-      (other.arrival, other.revision, other.class) == (arrival, 2, place.class)
-        and other.points() == place.points()
-    })
-
-    match same.first() {
-      none => not_copied.push("\{\"route\":{place.route},\"class\":\"{place.class.name}\"}")
-      some(target) if approved.has(target) => already_approved += 1
-      some(target) => {
-        approved[target] = id
-        copied += 1
-      }
-    }
-  }
-
-  counted(copied, already_approved, "[{not_copied.join(",")}]")
-}
-
-fn expect_copy(reviewer: TestClient, id: Int, arrival: OneOrTwo, edit approved: Map<Place, Int>) {
-  expect copy_from(reviewer, 1, arrival: arrival).body == copy_in_map(id, arrival, edit approved)
 }
 
 test "a copy neither reads nor adds to another arrival's approvals" {
   with_server(() => {
     (dee, ray, sue) = add_staff()
     save_four_drafts(dee)
-    var approved = approve_everything(ray, ray_id)
+    var model = approve_everything(ray)
     for (arrival, revision, route) in [(1, 1, 1), (1, 2, 3), (1, 2, 4), (2, 1, 3), (2, 2, 3)] {
       place = Place { arrival, revision, route, class: :turboprop }
-      expect ray.delete(place.url()).status() == 204
-      _ = approved.swap_remove(place)
+      expect place.withdraw_as(ray).status() == 204
+      _ = model.withdraw(place)
     }
 
     for arrival in 1..=2 {
-      expect_copy(sue, sue_id, arrival, edit approved)
-      expect_approvals(ray, approved)
+      expect copy_from(sue, 1, arrival: arrival).body == model.copy_all(arrival, sue_id)
+      model.expect_to_be_listed(ray)
     }
 
-    expect approved.values().count(id => id == sue_id) == 2
+    expect model.approved.values().count(id => id == sue_id) == 2
   })
 }
 
@@ -1006,23 +1012,21 @@ test "the approvals agree with a plain map, whoever approves, copies and withdra
     (dee, ray, sue) = add_staff()
     save_four_drafts(dee)
     (reviewers, ids) = ([ray, sue], [ray_id, sue_id])
-    var approved = Map<Place, Int>()
+    var model = Model {}
     var place = Place { arrival: 1, revision: 2, route: 1, class: :jet }
     for step in steps {
       match step {
         :go(next) => place = next
         :approve(who) => {
-          is_flyable = place.altitudes() is not none
-          expect reviewers[who - 1].put(place.url(), "").status()
-            == if is_flyable { 204 } else { 409 }
-          if is_flyable { _ = approved.get_or_insert(place, ids[who - 1]) }
+          expect place.approve_as(reviewers[who - 1]).status() == model.approve(place, ids[who - 1])
         }
         :withdraw(who) => {
-          status = if approved.swap_remove(place) is none { 404 } else { 204 }
-          expect reviewers[who - 1].delete(place.url()).status() == status
+          expect place.withdraw_as(reviewers[who - 1]).status() == model.withdraw(place)
         }
-        :copy_all(who) =>
-          expect_copy(reviewers[who - 1], ids[who - 1], place.arrival, edit approved)
+        :copy_all(who) => {
+          expect copy_from(reviewers[who - 1], 1, arrival: place.arrival).body
+            == model.copy_all(place.arrival, ids[who - 1])
+        }
         :restart => {
           kill()
           start([])
@@ -1030,7 +1034,7 @@ test "the approvals agree with a plain map, whoever approves, copies and withdra
       }
     }
 
-    expect_approvals(reviewers[0], approved)
+    model.expect_to_be_listed(ray)
   })
 }
 
@@ -1038,10 +1042,8 @@ test "of two reviewers who withdraw one approval at once, just one does" {
   with_server(() => {
     (_, ray, sue) = set_up(approved: [(2, "jet"), (3, "jet")])
     reviewers = [ray, sue]
-    statuses = simulate(
-      only: [],
-      () => tasks.map_index(2, i => reviewers[i].delete(approval(2, "jet")).status()),
-    )
+    statuses =
+      simulate(only: [], () => tasks.map_index(2, i => withdraw(reviewers[i], 2, "jet").status()))
     expect statuses.sorted() == [204, 404]
     expect listed(reviewers[0].get("{first}/approvals")) == "3 jet"
   })
@@ -1097,7 +1099,7 @@ test "copying again changes nothing, and a copy is withdrawn like any other appr
 
     wait(1h)
     expect copy_from(ray, 1).body == counted(0, 7) and approvals_in(2).body == copied
-    expect ray.delete(approval(4, "jet", revision: 2)).status() == 204
+    expect withdraw(ray, 4, "jet", revision: 2).status() == 204
     expect approvals_in(1).body == originals
     expect copy_from(ray, 1).body == counted(1, 6)
   })
@@ -1107,7 +1109,7 @@ test "an approval that was there before the copying stands" {
   with_server(() => {
     (dee, ray, sue) = set_up(approved: seven)
     save_repair(dee)
-    expect ray.put(approval(1, "turboprop", revision: 2), "").status() == 204
+    expect approve(ray, 1, "turboprop", revision: 2).status() == 204
     expect copy_from(sue, 1).body == counted(6, 1)
     expect approvals_in(2).int_at("items.0.reviewer_id") == ray_id
     expect approvals_in(2).json_at("items.0.altitudes_ft") == "[15000,10500,4500]"
@@ -1150,13 +1152,13 @@ test "a copy never approves an impossible route, or altitudes that break a limit
 
     // From 18,000 feet, route 2 is impossible for a jet. A turboprop needs other altitudes.
     expect revise(dee, 1, harbor.replace("15000", "18000")).status() == 201
-    expect ray.put(approval(2, "jet", revision: 2), "").status() == 409
-    expect ray.put(approval(1, "turboprop", revision: 2), "").status() == 204
+    expect approve(ray, 2, "jet", revision: 2).status() == 409
+    expect approve(ray, 1, "turboprop", revision: 2).status() == 204
 
     expect copy_from(sue, 1).body
       == counted(4, 1, `[{"route":2,"class":"jet"},{"route":2,"class":"turboprop"}]`)
     expect listed(approvals_in(2)) == "1 turboprop, 3 jet, 3 turboprop, 4 jet, 4 turboprop"
-    expect ray.put(approval(2, "turboprop", revision: 2), "").status() == 204
+    expect approve(ray, 2, "turboprop", revision: 2).status() == 204
   })
 }
 
@@ -1222,8 +1224,8 @@ test "a copy that races an approval and a withdrawal counts just what it added" 
     save_repair(dee)
     replies = simulate(only: [], () => tasks.map_index(3, i => match i {
       0 => copy_from(sue, 1)
-      1 => ray.put(approval(1, "turboprop", revision: 2), "")
-      else => ray.delete(approval(2, "jet"))
+      1 => approve(ray, 1, "turboprop", revision: 2)
+      else => withdraw(ray, 2, "jet")
     }))
 
     expect replies.map(reply => reply.status()) == [200, 204, 204]
@@ -1288,7 +1290,8 @@ fn while_writes_are_slow<R: Copy + Owned>(
   result
 }
 
-// Ray's copy has read both revisions and added one approval, and is about to add another.
+// Ray's copy has read both revisions and added one approval_url, approve, withdraw, and is about to
+// add another.
 const slow_copy: List<Sql> = [
   "create function name_of(bigint) returns text return (select name from account where id = $1)",
   """
@@ -1298,10 +1301,12 @@ const slow_copy: List<Sql> = [
     """,
 ]
 
+type Action = approve | withdraw | copy_all
+
 test "whatever a reviewer does during a long copy, both succeed, and the copy doesn't start again" {
   set_time_limit(120s)
   (arrival, revision): (OneOrTwo, OneOrTwo) = each((1, 1), (1, 2), (2, 2))
-  method = if revision == 2 { each("PUT", "DELETE", "POST") } else { each("PUT", "DELETE") }
+  action = if revision == 2 { each(Action.all) } else { each(Action.approve, Action.withdraw) }
 
   // The routes from NORTH are 1 and 2 in the first revision, and 3 and 4 in the second.
   (route, class) =
@@ -1310,7 +1315,7 @@ test "whatever a reviewer does during a long copy, both succeed, and the copy do
   with_lingering(slow_copy, () => {
     (dee, ray, sue) = add_staff()
     save_four_drafts(dee)
-    var approved = Map<Place, Int>()
+    var model = Model {}
     for original in [
       Place { arrival: 1, revision: 1, route: 1, class: :turboprop },
       Place { arrival: 1, revision: 1, route: 2, class: :jet },
@@ -1318,8 +1323,8 @@ test "whatever a reviewer does during a long copy, both succeed, and the copy do
       Place { arrival: 2, revision: 1, route: 1, class: :jet },
       Place { arrival: 2, revision: 2, route: 3, class: :turboprop },
     ] {
-      expect sue.put(original.url(), "").status() == 204
-      approved[original] = sue_id
+      expect original.approve_as(sue).status() == 204
+      _ = model.approve(original, sue_id)
     }
 
     // The copy takes longer than a request's usual 30 s. Only its own revision may be held up.
@@ -1329,25 +1334,25 @@ test "whatever a reviewer does during a long copy, both succeed, and the copy do
         () => copy_from(ray, 1),
         () => {
           wait(500ms)
-          if method == "POST" { return copy_from(hurried, 1, arrival: arrival) }
-          hurried.call(method, place.url(), "")
+          match action {
+            :approve => place.approve_as(hurried)
+            :withdraw => place.withdraw_as(hurried)
+            :copy_all => copy_from(hurried, 1, arrival: arrival)
+          }
         },
       ),
       () => wait(40s),
     )
 
-    expect by_ray.body == copy_in_map(ray_id, 1, edit approved)
+    expect by_ray.body == model.copy_all(1, ray_id)
     expect test_db.rows("select last_value from times_lingered") == [[some("1")]]
-    if method == "POST" {
-      expect by_sue.body == copy_in_map(sue_id, arrival, edit approved)
-    } else if method == "DELETE" {
-      expect by_sue.status() == if approved.swap_remove(place) is none { 404 } else { 204 }
-    } else {
-      expect by_sue.status() == if place.altitudes() is none { 409 } else { 204 }
-      if place.altitudes() is not none { _ = approved.get_or_insert(place, sue_id) }
+    match action {
+      :approve => expect by_sue.status() == model.approve(place, sue_id)
+      :withdraw => expect by_sue.status() == model.withdraw(place)
+      :copy_all => expect by_sue.body == model.copy_all(arrival, sue_id)
     }
 
-    expect_approvals(ray, approved)
+    model.expect_to_be_listed(ray)
   })
 }
 
@@ -1356,7 +1361,7 @@ test "whatever a reviewer does during a long copy, both succeed, and the copy do
 test "an approval or a withdrawal with a body is refused, unless that's an empty object" {
   with_server(() => {
     (_, ray, _) = set_up()
-    url = approval(4, "jet")
+    url = approval_url(4, "jet")
     for body in [`{"altitudes_ft": [9000, 6000, 3000]}`, "junk"] {
       expect ray.put(url, body).status() == 400 and listed(approvals_in(1)) == ""
     }
@@ -1611,7 +1616,7 @@ test "a replacement waits for a write that's committing, and a later write can't
     statuses = while_writes_are_slow(
       () => tasks.map_index(3, i => {
         wait(200ms * i)
-        if i != 1 { return eve.put(approval(3 + i / 2, "jet"), "").status() }
+        if i != 1 { return approve(eve, 3 + i / 2, "jet").status() }
         replaced = replace_token(eve_id)
         expect listed(approvals_in(1)) == "2 jet, 3 jet"
         replaced.status()

@@ -57,8 +57,28 @@ pub fn save_repair(designer: TestClient) {
   expect revise(designer, 1, designer.get("{first}/repair").json_at("draft")).status() == 201
 }
 
-pub fn approval(route: Int, class: Str, revision: Int = 1) -> Text {
-  "/arrivals/1/revisions/{revision}/routes/{route}/classes/{class}/approval"
+pub fn approval_url(route: Int, class: Str, revision: Int = 1, arrival: Int = 1) -> Text {
+  "/arrivals/{arrival}/revisions/{revision}/routes/{route}/classes/{class}/approval"
+}
+
+pub fn approve(
+  client: TestClient,
+  route: Int,
+  class: Str,
+  revision: Int = 1,
+  arrival: Int = 1,
+) -> Reply {
+  client.put(approval_url(route, class, revision, arrival), "")
+}
+
+pub fn withdraw(
+  client: TestClient,
+  route: Int,
+  class: Str,
+  revision: Int = 1,
+  arrival: Int = 1,
+) -> Reply {
+  client.delete(approval_url(route, class, revision, arrival))
 }
 
 pub fn copy_from(client: TestClient, from: Int, to: Int = 2, arrival: Int = 1) -> Reply {
@@ -77,7 +97,7 @@ pub fn set_up(
 ) -> (TestClient, TestClient, TestClient) {
   (dee, ray, sue) = add_staff()
   expect add_arrival(dee, draft).status() == 201
-  for (route, class) in approved { expect ray.put(approval(route, class), "").status() == 204 }
+  for (route, class) in approved { expect approve(ray, route, class).status() == 204 }
   (dee, ray, sue)
 }
 
