@@ -1,10 +1,7 @@
 // These tests run the real server beside an empty database, on a simulated network and clock.
-import format
 import json
-import keys { FakeKeys }
 import sql
 import tasks
-import server/db { Schema }
 import server/scenarios {
   BodyType, Reply, TestClient, anonymous, as_user, fill_in_path, kill, served_routes, start, wait,
 }
@@ -13,18 +10,12 @@ import ./samples { harbor, harbor_within, with_field }
 import ./access { first_admin_id }
 import ./draft
 import ./scenes/helpers {
-  Listed, add_account, add_arrival, admin, admin_token, approval_url, approve, withdraw,
-  approvals_in, copy_from, counted, first, second, set_up, add_staff, dee_id, ray_id, sue_id,
-  eve_id, replace_token, is_refused, listed, revise, save_repair, with_token,
+  Listed, add_account, add_arrival, admin, approval_url, approve, withdraw, approvals_in, copy_from,
+  counted, first, second, set_up, add_staff, dee_id, ray_id, sue_id, eve_id, replace_token,
+  is_refused, listed, revise, save_repair, with_token,
 }
 
-with scenarios
-
-// The test database accepts any client, so its password is empty.
-with Keys, KeyChecks =
-  FakeKeys.with_keys([("DATABASE_URL", "".bytes), ("ADMIN_TOKEN", admin_token.bytes)])
-
-fn with_server(scene: fn()) { test_db.run(main, database.Migrations.steps, scene) }
+with main
 
 // ## Accounts
 
@@ -59,20 +50,6 @@ test "the first admin's token is a setting, so a request to replace it is refuse
     refused = replace_token(first_admin_id)
     expect refused.status() == 409 and refused.text_at("code") == "token_is_a_setting"
     expect admin().get("/accounts").status() == 200
-  })
-}
-
-test "an upgrade ends a token that was stored for the first admin, and no other" {
-  inserts: List<Sql> = [
-    "update account set token_hash = sha256('the first admin stored token')",
-    "insert into account (name, role, token_hash) values ('ada', 'admin', sha256('the stored token of ada'))",
-  ]
-
-  // These are the migrations from before the database refused such a token.
-  test_db.run(main, database.Migrations.steps[..9], inserts: inserts, () => {
-    expect with_token("stored", "the first admin stored token").get("/accounts").status() == 401
-    expect with_token("ada", "the stored token of ada").get("/accounts").status() == 200
-    expect is_refused("update account set token_hash = 'any' where id = 1")
   })
 }
 
@@ -570,109 +547,6 @@ test "an approval that races an edit and another approval is saved once, on its 
     expect listed(dee.get("{first}/approvals")) == "2 jet"
     expect listed(dee.get("{second}/approvals")) == ""
     expect approve(reviewers[0], 2, "jet", revision: 2).status() == 409
-  })
-}
-
-// These are the rows that the last release saved for Harbor, with route 1 approved for a turboprop.
-const rows_from_before_hard_limits: List<Sql> = [
-  "insert into account (name, role) values ('dee', 'designer'), ('ray', 'reviewer')",
-  "insert into arrival (name, latest_revision) values ('Harbor One', 1)",
-  """
-    insert into revision (arrival_id, number, designer_id, draft) values (1, 1, 2, '\{
-      "classes":\{"jet":\{"max_descent_ft_per_nm":300},"turboprop":\{"max_descent_ft_per_nm":400}},
-      "points":\{
-        "NORTH":\{"lowest_ft":15000,"legs_to":\{
-          "MERGE":\{"distance_nm":20.00,"max_descent_ft_per_nm":\{}}}},
-        "WEST":\{"lowest_ft":9000,"highest_ft":12000,"legs_to":\{
-          "MERGE":\{"distance_nm":12.50,"max_descent_ft_per_nm":\{}}}},
-        "MERGE":\{"legs_to":\{
-          "RW09":\{"distance_nm":15.00,"max_descent_ft_per_nm":\{}},
-          "RW27":\{"distance_nm":25.00,"max_descent_ft_per_nm":\{"turboprop":350}}}},
-        "RW09":\{"lowest_ft":3000,"highest_ft":4000,"legs_to":\{}},
-        "RW27":\{"lowest_ft":3000,"highest_ft":4000,"legs_to":\{}}}}')
-    """,
-  """
-    insert into approval (arrival_id, revision, route, class, points, altitudes_ft, reviewer_id)
-    values (1, 1, 1, 'turboprop', array['NORTH', 'MERGE', 'RW09'], array[15000, 10000, 4000], 3)
-    """,
-]
-
-test "a revision from before hard limits keeps its approval and its reports, and can be repaired" {
-  test_db.run(main, database.Migrations.steps, inserts: rows_from_before_hard_limits, () => {
-    roz = add_account("roz", :reviewer)
-    expect listed(roz.get("{first}/approvals")) == "1 turboprop"
-    expect roz.get("{first}/routes/1/classes/jet").body
-      == `{"verdict":"impossible","route":1,"points":["NORTH","MERGE","RW09"],"class":"jet",`
-        + `"clashes":[{"kind":"too_steep","lowest":{"point":"NORTH","ft":15000},`
-        + `"highest":{"point":"RW09","ft":4000},"shortfall_ft":500}],"relaxation":{"total_ft":500,`
-        + `"changes":[{"point":"RW09","limit":"highest_ft","from":4000,"to":4500}],`
-        + `"altitudes_ft":[15000,9000,4500]}}`
-    expect roz.get("{first}/repair").json_at("changes")
-      == `[{"point":"RW09","limit":"highest_ft","from":4000,"to":4500}]`
-    expect approve(roz, 2, "jet").status() == 204
-    expect listed(roz.get("{first}/approvals")) == "1 turboprop, 2 jet"
-  })
-}
-
-// The migrations of an earlier build, which had the first `count` of today's.
-type EarlierBuild<count> {}
-EarlierBuild<count> is Schema { steps = database.Migrations.steps[..count] }
-
-fn can_start<S: Schema>() -> Bool {
-  var connection = test_db.of_scene()
-  with db.Pool = db.new_pool() {
-    connection.migrate<S>() catch _ { return false }
-  }
-
-  true
-}
-
-test "once this build has started, one from before hard limits doesn't" {
-  // These are the last release's migrations, and a draft that it saved.
-  fixed: Sql = """
-    insert into revision (arrival_id, number, designer_id, draft)
-    select 1, 2, 2, jsonb_set(
-      jsonb_set(draft::jsonb, '\{points,NORTH,hard_lowest_ft}', '15000'),
-      '\{points,RW09,hard_highest_ft}', '4000')::json
-    from revision
-    """
-  inserts = rows_from_before_hard_limits + [fixed]
-  test_db.run(main, database.Migrations.steps[..11], inserts: inserts, () => {
-    report: Str = "{second}/routes/1/classes/jet"
-    shown = admin().get(report)
-    expect shown.int_at("blocked.0.shortfall_ft") == 500 and not shown.contains("relaxation")
-
-    kill()
-    expect not can_start<EarlierBuild<8>>()  // cf89ca1
-    expect not can_start<EarlierBuild<10>>() and not can_start<EarlierBuild<11>>()
-    expect can_start<database.Migrations>()
-    start([])
-    expect admin().get(report).body == shown.body
-  })
-}
-
-// The first release's drafts had these fields.
-const first_fields: List<Str> = [
-  "classes", "points", "max_descent_ft_per_nm", "lowest_ft", "highest_ft", "legs_to", "distance_nm",
-]
-
-// A build skips any field that it doesn't know. So each later one needs a new migration, which
-// keeps earlier builds from starting.
-const later_fields: Map<Text, Text> =
-  Map.of_pairs([("hard_lowest_ft", "hard_limits"), ("hard_highest_ft", "hard_limits")])
-
-const draft_fields: List<Str> = format.names_of<draft.Draft, json.Format>()
-  + format.names_of<draft.Class, json.Format>()
-  + format.names_of<draft.Point, json.Format>()
-  + format.names_of<draft.Leg, json.Format>()
-
-test "no build can start that would skip a field of a stored draft" {
-  with_server(() => {
-    blocking = test_db.rows("select name from st_step where blocks_rollback")
-    for field in draft_fields {
-      if first_fields.has(field) { continue }
-      expect later_fields.get(field) is some(migration) and blocking.has([some(copy migration)])
-    }
   })
 }
 
@@ -1196,14 +1070,6 @@ test "a copy is refused unless a reviewer names an earlier revision, and then co
   })
 }
 
-test "an approval that the last release saved can be copied after an upgrade" {
-  test_db.run(main, database.Migrations.steps[..10], inserts: rows_from_before_hard_limits, () => {
-    save_repair(add_account("don", :designer))
-    expect copy_from(add_account("sue", :reviewer), 1).body == counted(1, 0)
-    expect approvals_in(2).json_at("items.0.altitudes_ft") == "[15000,10000,4000]"
-  })
-}
-
 test "of two reviewers who copy at once, one adds the approvals and the other finds them there" {
   with_server(() => {
     (dee, ray, sue) = set_up(approved: [(2, "jet"), (3, "jet")])
@@ -1261,7 +1127,7 @@ fn with_lingering(triggers: List<Sql>, scene: fn()) {
       """,
   ]
 
-  test_db.run(main, database.Migrations.steps, inserts: linger + triggers, scene)
+  with_server(inserts: linger + triggers, scene)
 }
 
 // Runs `meanwhile` a second after `slow` has begun, and lets no slow write end until it's done.

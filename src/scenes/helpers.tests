@@ -6,11 +6,10 @@ import server/db
 import server/scenarios { Reply, TestClient, as_user }
 import server/test_db
 import ../access { Role }
+import ../main { admin_token }
 import ../samples { harbor }
 
 // ## People
-
-pub const admin_token: Str = "the admin's token for tests"
 
 pub fn with_token(name: Str, token: Str) -> TestClient {
   as_user(name).with_header("authorization", "Bearer {token}")
