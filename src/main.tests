@@ -3,17 +3,19 @@ import json
 import sql
 import tasks
 import server/scenarios {
-  BodyType, Reply, TestClient, anonymous, as_user, fill_in_path, kill, served_routes, start, wait,
+  BodyType, Reply, TestClient, anonymous, fill_in_path, kill, served_routes, start, wait,
 }
 import server/test_db
-import ./samples { harbor, harbor_within, with_field }
 import ./access { first_admin_id }
 import ./draft
+import ./samples { harbor, harbor_within, with_field }
 import ./scenes/helpers {
-  Listed, add_account, add_arrival, admin, approval_url, approve, withdraw, approvals_in, copy_from,
-  counted, first, second, set_up, add_staff, dee_id, ray_id, sue_id, eve_id, replace_token,
-  is_refused, listed, revise, save_repair, with_token,
+  Listed, add_account, add_arrival, add_staff, admin, approval_url, approvals_in, approve,
+  copy_from, counted, dee_id, eve_id, first, is_refused, listed, ray_id, replace_token, revise,
+  save_repair, second, set_up, sue_id, with_token, withdraw,
 }
+import ./scenes/sample_writes { Sample, sample_sender, writes }
+import ./scenes/slow_writes { while_writes_are_slow, with_lingering }
 
 with main
 
@@ -1116,46 +1118,6 @@ test "a retry of a copy gets the first reply, even if that was lost" {
 
 // ## Slow writes
 
-// A scene's statements take no time. So `triggers` call `linger` in those that are to be slow, and
-// `while_writes_are_slow` keeps them there, with all the locks that they've taken.
-fn with_lingering(triggers: List<Sql>, scene: fn()) {
-  linger: List<Sql> = [
-    "create sequence times_lingered",
-    """
-      create function linger() returns trigger language plpgsql as $$
-      begin perform nextval('times_lingered'), pg_advisory_xact_lock_shared(0); return new; end $$
-      """,
-  ]
-
-  with_server(inserts: linger + triggers, scene)
-}
-
-// Runs `meanwhile` a second after `slow` has begun, and lets no slow write end until it's done.
-fn while_writes_are_slow<R: Copy + Owned>(
-  slow: concurrent fn() -> R,
-  meanwhile: concurrent fn(),
-) -> R {
-  (_, result) = tasks.all(
-    () => {
-      var connection = test_db.of_scene()
-      connection.idle_transaction_timeout = none
-      with db.Pool = db.new_pool(), db.Db = connection {
-        db.transaction_no_retry(tx => {
-          tx.execute("select pg_advisory_xact_lock(0)")
-          wait(2s)
-          meanwhile()
-        })
-      }
-    },
-    () => {
-      wait(1s)
-      slow()
-    },
-  )
-
-  result
-}
-
 // Ray's copy has read both revisions and added one approval_url, approve, withdraw, and is about to
 // add another.
 const slow_copy: List<Sql> = [
@@ -1280,19 +1242,6 @@ test "a copy that asks for one class is refused, and copies nothing" {
   })
 }
 
-// So the tests of each sample also cover a route that's added later.
-test "every route that writes is among the sample writes" {
-  with_server(() => {
-    expect admin().get("/healthz").status() == 200
-    routes = served_routes().filter(((method, _)) => method != "GET")
-    expect not routes.is_empty()
-    for (method, pattern) in routes {
-      paths = fill_in_path(pattern, ["1", "2", "3", "jet"])
-      expect writes.any(write => write.method == method and paths.has(write.path))
-    }
-  })
-}
-
 test "no write is carried out with any part of its body ignored" {
   write = each(writes)
   with_server(() => {
@@ -1387,35 +1336,6 @@ test "every write refuses every query name, and changes nothing" {
 
 // ## Access
 
-// A request, and a role that may send it.
-data Sample { role: Role, method: Text, path: Text, body: Text }
-
-// Each of these succeeds if it's sent by the `sample_sender` of its role.
-const writes: List<Sample> = [
-  (Role.admin, "POST", "/accounts", `{"name": "eve", "role": "admin"}`),
-  (Role.admin, "POST", "/accounts/{ray_id}/token", `{}`),
-  (Role.admin, "POST", "/accounts/{eve_id}/token", `{}`),
-  (Role.designer, "POST", "/arrivals", `{"name": "Harbor Two", "draft": DRAFT}`),
-  (Role.designer, "POST", "/arrivals/1/revisions", `{"based_on": 2, "draft": DRAFT}`),
-  (Role.reviewer, "PUT", "/arrivals/1/revisions/1/routes/3/classes/jet/approval", `{}`),
-  (Role.reviewer, "DELETE", "/arrivals/1/revisions/1/routes/2/classes/jet/approval", `{}`),
-  (Role.reviewer, "POST", "/arrivals/1/revisions/2/approvals/copy", `{"from": 1}`),
-].map(((role, method, path, body)) => Sample {
-  role,
-  method,
-  path,
-  body: body.replace("DRAFT", harbor),
-})
-
-fn Sample.send_as(self, client: TestClient) -> Reply { client.call(@method, @path, @body) }
-
-// Returns Eve, once Harbor One has two revisions and an approval.
-fn sample_sender(role: Role) -> TestClient {
-  (dee, _, _) = set_up(approved: [(2, "jet")])
-  expect revise(dee, 1, harbor).status() == 201
-  add_account("eve", role)
-}
-
 test "no write saves anything once its token has been replaced" {
   write = each(writes)
   with_server(() => {
@@ -1434,7 +1354,7 @@ test "no write saves anything once its token has been replaced" {
 }
 
 // These don't hold up the replacement of a token.
-const slow_writes: List<Sql> = [
+const slow_statements: List<Sql> = [
   "create trigger linger after insert on account execute function linger()",
   "create trigger linger after insert on revision execute function linger()",
   "create trigger linger after insert or delete on approval execute function linger()",
@@ -1452,7 +1372,7 @@ test "a token is replaced at once, and its writes save nothing, however many and
 
   // Twenty are more than the server has connections.
   count = each(1, 20)
-  with_lingering(slow_writes, () => {
+  with_lingering(slow_statements, () => {
     eve = sample_sender(write.role)
     others_before = test_db.rows(other_rows)
     replies = while_writes_are_slow(
