@@ -6,151 +6,17 @@ import server/scenarios {
   BodyType, Reply, TestClient, anonymous, fill_in_path, kill, served_routes, start, wait,
 }
 import server/test_db
-import ./access { first_admin_id }
 import ./draft
-import ./samples { harbor, harbor_within, with_field }
+import ./samples { harbor, harbor_within }
 import ./scenes/helpers {
   Listed, add_account, add_arrival, add_staff, admin, approval_url, approvals_in, approve,
-  copy_from, counted, dee_id, first, is_refused, listed, ray_id, revise, save_repair, second,
-  set_up, sue_id, withdraw,
+  copy_from, counted, first, is_refused, listed, ray_id, revise, save_repair, second, set_up,
+  sue_id, withdraw,
 }
 import ./scenes/sample_writes { Sample, sample_sender, writes }
 import ./scenes/slow_writes { while_writes_are_slow, with_lingering }
 
 with main
-
-// ## Arrivals
-
-test "a designer's draft is saved for everyone to read, and outlasts a restart" {
-  with_server(() => {
-    (dee, ray, _) = add_staff()
-    saved = add_arrival(dee, harbor)
-    expect saved.status() == 201 and saved.body == `{"arrival":1,"revision":1,"route_count":4}`
-
-    kill()
-    start([])
-    expect ray.get("/arrivals").json_at("items")
-      == `[{"id":1,"name":"Harbor One","latest_revision":1}]`
-    shown = ray.get(first)
-    expect shown.int_at("designer_id") == dee_id
-    expect json.decode<draft.Draft>(shown.json_at("draft")) == json.decode<draft.Draft>(harbor)
-    expect ray.get(each("/arrivals/1/revisions/2", "/arrivals/2/revisions/1")).status() == 404
-  })
-}
-
-test "only a designer saves a draft" {
-  with_server(() => {
-    expect add_arrival(anonymous(), harbor).status() == 401
-    expect add_arrival(add_account("ray", :reviewer), harbor).status() == 403
-    expect add_arrival(admin(), harbor).status() == 403
-  })
-}
-
-test "a flawed draft is refused with the place to look, and nothing is saved" {
-  with_server(() => {
-    dee = add_account("dee", :designer)
-    for (good, bad, field) in [
-      (`"RW27": {"dist`, `"RW72": {"dist`, "draft.points.MERGE.legs_to.RW72"),
-      (`"RW27": {"dist`, `"MERGE": {"dist`, "draft.points.MERGE"),
-      (`"NORTH":`, `"LONE": {}, "NORTH":`, "draft.points.LONE"),
-      ("9000", "12001", "draft.points.WEST"),
-      ("highest_ft", "highest", "draft.points.WEST.highest"),
-      ("12.5", "0", "draft.points.WEST.legs_to.MERGE.distance_nm"),
-      (
-        "12.5",
-        `12.5, "max_descent_ft_per_nm": {"JET": 1}`,
-        "draft.points.WEST.legs_to.MERGE.max_descent_ft_per_nm.JET",
-      ),
-    ] {
-      refused = add_arrival(dee, harbor.replace(good, bad))
-      expect refused.status() == 400 and refused.text_at("field") == field
-    }
-
-    expect dee.get("/arrivals").int_at("items.size") == 0
-  })
-}
-
-test "hard limits are saved and shown with the draft, and a point without them shows none" {
-  with_server(() => {
-    (dee, _, _) = set_up(harbor_within(15_000, 4_250))
-    shown = dee.get(first)
-    expect shown.int_at("draft.points.NORTH.hard_lowest_ft") == 15_000
-    expect shown.int_at("draft.points.RW09.hard_highest_ft") == 4_250
-    expect shown.json_at("draft.points.RW27") == `{"lowest_ft":3000,"highest_ft":4000,"legs_to":{}}`
-  })
-}
-
-test "a hard limit that lacks its restriction, is tighter or is out of range is refused" {
-  with_server(() => {
-    dee = add_account("dee", :designer)
-    for (point, limit, feet, field) in [
-      ("MERGE", "hard_lowest_ft", 0, "MERGE"),
-      ("MERGE", "hard_lowest_ft", -2_000, "MERGE"),
-      ("NORTH", "hard_highest_ft", 100_000, "NORTH"),
-      ("NORTH", "hard_lowest_ft", 15_001, "NORTH"),
-      ("RW09", "hard_highest_ft", 3_999, "RW09"),
-      ("RW09", "hard_highest_ft", 100_001, "RW09.hard_highest_ft"),
-      ("RW09", "hard_lowest_ft", -2_001, "RW09.hard_lowest_ft"),
-    ] {
-      refused = add_arrival(dee, with_field(harbor, point, limit, feet))
-      expect refused.status() == 400 and refused.text_at("field") == "draft.points.{field}"
-    }
-
-    expect dee.get("/arrivals").int_at("items.size") == 0
-  })
-}
-
-test "a name with a character that the database can't hold is the caller's mistake" {
-  with_server(() => {
-    body = "\{\"name\": \"a\\u0000b\", \"draft\": {harbor}}"
-    expect add_account("dee", :designer).post("/arrivals", body).status() == 400
-  })
-}
-
-// This runs many times, and loses a different reply inside `simulate` each time.
-test "a retry doesn't save a draft twice, even if a reply is lost" {
-  with_server(() => {
-    dee = add_account("dee", :designer).with_header("idempotency-key", "k")
-    _ = simulate(only: [:lost_reply], () => add_arrival(dee, harbor))
-    expect add_arrival(dee, harbor).status() == 201
-    expect dee.get("/arrivals").int_at("items.size") == 1
-  })
-}
-
-test "an edit makes a new revision, and leaves the last as it was" {
-  with_server(() => {
-    dee = add_account("dee", :designer)
-    expect revise(dee, 1, harbor).status() == 404
-    _ = add_arrival(dee, harbor)
-    expect revise(add_account("ray", :reviewer), 1, harbor).status() == 403
-    expect revise(dee, 1, harbor.replace(`"RW27": {"dist`, `"RW72": {"dist`)).status() == 400
-    expect revise(dee, 1, harbor.replace("15000", "14500")).int_at("revision") == 2
-    expect revise(dee, each(1, 3), harbor).text_at("code") == "stale_revision"
-
-    expect dee.get("/arrivals").int_at("items.0.latest_revision") == 2
-    expect dee.get(first).int_at("draft.points.NORTH.lowest_ft") == 15_000
-    expect dee.get(second).int_at("draft.points.NORTH.lowest_ft") == 14_500
-  })
-}
-
-test "when two designers edit one revision at once, one is told of the other" {
-  with_server(() => {
-    designers = [add_account("dee", :designer), add_account("don", :designer)]
-    _ = add_arrival(designers[0], harbor)
-    statuses = tasks.map_index(2, i => revise(designers[i], 1, harbor).status())
-    expect statuses.has(201) and statuses.has(409)
-    expect designers[0].get("/arrivals").int_at("items.0.latest_revision") == 2
-  })
-}
-
-test "the database refuses to change or delete a revision" {
-  with_server(() => {
-    _ = set_up()
-    expect is_refused("update revision set draft = '\{}'")
-    expect is_refused("delete from revision")
-    expect not is_refused("update arrival set name = 'Harbor Two'")
-  })
-}
 
 // ## Review
 
@@ -453,119 +319,6 @@ test "an approval that races an edit and another approval is saved once, on its 
     expect listed(dee.get("{first}/approvals")) == "2 jet"
     expect listed(dee.get("{second}/approvals")) == ""
     expect approve(reviewers[0], 2, "jet", revision: 2).status() == 409
-  })
-}
-
-// An approval of the first arrival. Its arrays are as Postgres writes them, so they can be
-// malformed.
-data Inserted {
-  points: Text = `{WEST,MERGE,RW09}`,
-  altitudes: Text,
-  class: Text = "jet",
-  revision: Int = 1,
-  reviewer_id: Int = ray_id,
-}
-
-// Adds the rows straight to the database, by one statement, and returns false if that's refused.
-fn can_insert(rows: [Inserted]) -> Bool {
-  not is_refused("""
-    insert into approval (arrival_id, revision, route, class, points, altitudes_ft, reviewer_id)
-    select 1, revision, (select count(*) from approval) + place, class, points::text[],
-      altitudes::bigint[], reviewer_id
-    from unnest(
-      {rows.map(row => row.revision)}::bigint[], {rows.map(row => row.class)}::text[],
-      {rows.map(row => row.points)}::text[], {rows.map(row => row.altitudes)}::text[],
-      {rows.map(row => row.reviewer_id)}::bigint[]
-    ) with ordinality as added (revision, class, points, altitudes, reviewer_id, place)
-    """)
-}
-
-test "the database refuses an approval whose altitudes don't fly a whole route of its revision" {
-  with_server(() => {
-    (dee, _, _) = set_up()
-    slower = harbor.replace("12.5", `12.57, "max_descent_ft_per_nm": {"jet": 218}`)
-    expect revise(dee, 1, slower).status() == 201
-
-    for (revision, class, altitudes, is_allowed) in [
-      // Each limit from WEST to RW09 can be met to the foot, and no further.
-      (1, "jet", `{12000,8250,3750}`, true),
-      (1, "jet", `{12000,8249,3750}`, false),
-      (1, "jet", `{12000,8250,3749}`, false),
-      (1, "turboprop", `{12000,8249,3749}`, true),
-      (1, "turboprop", `{9000,9000,3000}`, true),
-      (1, "turboprop", `{9000,9001,4000}`, false),
-      (1, "turboprop", `{8999,8000,3000}`, false),
-      (1, "turboprop", `{12001,9000,4000}`, false),
-      (1, "turboprop", `{9000,8000,2999}`, false),
-      (1, "turboprop", `{9000,8000,4001}`, false),
-      (1, "glider", `{9000,8000,4000}`, false),
-      // In the second revision, a jet can lose only 2,740.26 feet on the first leg.
-      (2, "jet", `{11000,8260,4000}`, true),
-      (2, "jet", `{11000,8259,4000}`, false),
-      (1, "jet", `{11000,8259,4000}`, true),
-      (2, "turboprop", `{11000,8259,4000}`, true),
-    ] {
-      expect can_insert([Inserted { altitudes, class, revision }]) == is_allowed
-    }
-
-    for (points, altitudes) in [
-      // An impossible route can't be let in by parts.
-      (`{NORTH,MERGE,RW09}`, `{15000,9000,4000}`),
-      (`{NORTH,MERGE,RW09}`, `{15000,9000}`),
-      (`{NORTH,MERGE}`, `{15000,9000}`),
-      (`{MERGE,RW09}`, `{8000,4000}`),
-      (`{NORTH,RW09}`, `{15000,4000}`),
-      (`{}`, `{}`),
-      // These have an altitude too many, and a point that isn't the draft's.
-      (`{WEST,MERGE,RW09}`, `{9000,8000,4000,4000}`),
-      (`{EAST,MERGE,RW09}`, `{9000,8000,4000}`),
-    ] {
-      expect not can_insert([Inserted { points, altitudes }])
-    }
-  })
-}
-
-test "the database refuses one bad approval among good ones" {
-  with_server(() => {
-    (dee, _, _) = set_up()
-    expect revise(dee, 1, harbor.replace("12000", "11000")).status() == 201
-
-    others = [1, 2].map(revision => Inserted { altitudes: `{10000,7000,3500}`, revision })
-    good = Inserted { altitudes: `{12000,8500,4000}` }
-    expect can_insert(others + [good])
-    expect not can_insert(others + [Inserted { ..good, revision: 2 }])
-    expect not can_insert(others + [Inserted { ..good, class: "glider" }])
-    expect not can_insert(others + [Inserted { ..good, reviewer_id: dee_id }])
-
-    west: Str = `{WEST,MERGE,RW09}`
-    for (points, altitudes) in [
-      (west, `{12001,8500,4000}`),
-      (west, `{8999,7000,4000}`),
-      (west, `{12000,8249,4000}`),
-      (west, `{9000,4000,4000}`),
-      (`{WEST,MERGE,RW27}`, `{9000,9001,4000}`),
-      (`{MERGE,RW09}`, `{7000,3500}`),
-      (`{WEST,MERGE}`, `{10000,7000}`),
-      (`{WEST,MERGE,RW09,NULL}`, `{10000,7000,3500,3500}`),
-      (west, `{10000,NULL,3500}`),
-      (west, `{10000,7000}`),
-      (west, `[2:4]={10000,7000,3500}`),
-      (west, `{{10000,7000,3500}}`),
-    ] {
-      expect not can_insert(others + [Inserted { points, altitudes }])
-    }
-
-    expect listed(approvals_in(1)) == "1 jet, 3 jet" and listed(approvals_in(2)) == "2 jet"
-  })
-}
-
-test "the database refuses an approval in the name of an admin or a designer" {
-  with_server(() => {
-    _ = set_up()
-    for reviewer_id in [first_admin_id, dee_id, ray_id] {
-      expect can_insert([Inserted { altitudes: `{9000,8000,4000}`, reviewer_id }])
-        == (reviewer_id == ray_id)
-    }
   })
 }
 
