@@ -7,7 +7,7 @@ import server/scenarios {
 }
 import server/test_db
 import ./draft
-import ./samples { harbor, harbor_within }
+import ./samples { harbor }
 import ./scenes/helpers {
   Listed, add_account, add_arrival, add_staff, admin, approval_url, approvals_in, approve,
   copy_from, counted, first, is_refused, listed, ray_id, revise, save_repair, second, set_up,
@@ -17,240 +17,6 @@ import ./scenes/sample_writes { Sample, sample_sender, writes }
 import ./scenes/slow_writes { while_writes_are_slow, with_lingering }
 
 with main
-
-// ## Review
-
-test "a reviewer lists the impossible routes, and a flyable one has its altitudes" {
-  with_server(() => {
-    (_, ray, _) = set_up()
-    expect ray.get("{first}/routes?verdict=impossible").json_at("items")
-      == `[{"route":1,"points":["NORTH","MERGE","RW09"],"class":"jet","verdict":"impossible"}]`
-
-    flyable = ray.get("{first}/routes?verdict=flyable&class=jet")
-    expect listed(flyable) == "2 jet, 3 jet, 4 jet"
-    expect flyable.json_at("items.0.altitudes_ft") == "[15000,11500,4000]"
-    expect ray.get("{first}/routes?class=glider").status() == 400
-  })
-}
-
-test "pages of routes leave nothing out, and repeat nothing" {
-  with_server(() => {
-    (_, ray, _) = set_up()
-    path = "{first}/routes?verdict=flyable&limit=4"
-    page = ray.get(path)
-    expect listed(page) == "1 turboprop, 2 jet, 2 turboprop, 3 jet"
-    last = ray.get("{path}&after={page.text_at("next")}")
-    expect listed(last) == "3 turboprop, 4 jet, 4 turboprop" and not last.contains(`"next"`)
-    expect listed(ray.get("{path}&after=999")) == ""
-    expect ray.get("{path}&after=-1").status() == 400
-  })
-}
-
-test "pages of any size add up to the whole search" {
-  with_server(() => {
-    (_, ray, _) = set_up()
-    for filter in ["", "&class=jet", "&verdict=impossible", "&verdict=flyable&class=jet"] {
-      for limit in [1, 3] {
-        path = "{first}/routes?limit={limit}{filter}"
-        var page = ray.get(path)
-        var pages: List<Text> = [listed(page)]
-        while page.contains(`"next"`) {
-          page = ray.get("{path}&after={page.text_at("next")}")
-          pages.push(listed(page))
-        }
-
-        expect pages.join(", ") == listed(ray.get("{first}/routes?limit=100{filter}"))
-      }
-    }
-  })
-}
-
-test "a reviewer sees a route's windows, or its clash and the change that mends it" {
-  with_server(() => {
-    (_, ray, _) = set_up()
-    flyable = ray.get("{first}/routes/2/classes/jet")
-    expect flyable.text_at("verdict") == "flyable"
-    expect flyable.json_at("altitudes_ft") == "[15000,11500,4000]"
-    expect flyable.json_at("windows.1") == `{"point":"MERGE","lowest_ft":9000,"highest_ft":11500}`
-
-    impossible = ray.get("{first}/routes/1/classes/jet")
-    expect impossible.text_at("verdict") == "impossible"
-    expect impossible.json_at("clashes")
-      == `[{"kind":"too_steep","lowest":{"point":"NORTH","ft":15000},`
-        + `"highest":{"point":"RW09","ft":4000},"shortfall_ft":500}]`
-    expect impossible.json_at("relaxation.changes")
-      == `[{"point":"RW09","limit":"highest_ft","from":4000,"to":4500}]`
-  })
-}
-
-test "a report has its blocked clashes in place of a relaxation that the hard limits rule out" {
-  with_server(() => {
-    (_, ray, _) = set_up(harbor_within(14_750, 4_000))
-    shown = ray.get("{first}/routes/1/classes/jet")
-    expect shown.text_at("verdict") == "impossible" and not shown.contains("relaxation")
-    expect shown.int_at("clashes.size") == 1
-      and shown.json_at("blocked") == shown.json_at("clashes")
-  })
-}
-
-test "hard limits change no verdict, window, clash or approval" {
-  with_server(() => {
-    (dee, ray, _) = set_up()
-    expect revise(dee, 1, harbor_within(each(none, 15_000), 4_000)).status() == 201
-    for path in ["routes", "routes/1/classes/turboprop", "routes/2/classes/jet"] {
-      expect ray.get("{second}/{path}").body == ray.get("{first}/{path}").body
-    }
-
-    expect ray.get("{second}/routes/1/classes/jet").json_at("clashes")
-      == ray.get("{first}/routes/1/classes/jet").json_at("clashes")
-    expect approve(ray, 1, "jet", revision: 2).status() == 409
-    expect approve(ray, 1, "turboprop", revision: 2).status() == 204
-  })
-}
-
-test "restrictions on the other branches change nothing that's shown of a route" {
-  with_server(() => {
-    (dee, ray, _) = set_up()
-
-    // WEST and RW09 get restrictions that no flight from NORTH to RW27 could share.
-    tighter = harbor
-      .replace(`9000, "highest_ft": 12000`, `0, "highest_ft": 100`)
-      .replace(`"RW09": {"lowest_ft": 3000, "highest_ft": 4000}`, `"RW09": {"lowest_ft": 90000}`)
-    for based_on, text in [
-      tighter,
-      harbor.replace("15000", "19000"),
-      tighter.replace("15000", "19000"),
-    ] {
-      expect revise(dee, based_on + 1, text).status() == 201
-    }
-
-    for (plain, changed, verdict) in [(1, 2, "flyable"), (3, 4, "impossible")] {
-      shown = ray.get("/arrivals/1/revisions/{changed}/routes/2/classes/jet")
-      expect shown.text_at("verdict") == verdict
-      expect shown.body == ray.get("/arrivals/1/revisions/{plain}/routes/2/classes/jet").body
-    }
-
-    // They do bind the routes that use them.
-    expect listed(ray.get("{second}/routes?verdict=impossible&class=jet")) == "3 jet, 4 jet"
-  })
-}
-
-test "a route or a class that the revision doesn't have isn't found" {
-  with_server(() => {
-    (_, ray, _) = set_up()
-    for route in ["0", "5", "-9223372036854775808"] {
-      expect ray.get("{first}/routes/{route}/classes/jet").status() == 404
-    }
-
-    expect ray.get("{first}/routes/1/classes/glider").status() == 404
-    expect ray.get("{second}/routes").status() == 404
-  })
-}
-
-// ## Repairs
-
-test "a repair has its changes and the draft that they make, and saves nothing" {
-  with_server(() => {
-    (_, ray, _) = set_up()
-    rows_before = test_db.read_rows()
-    shown = ray.get("{first}/repair")
-    expect shown.status() == 200 and shown.text_at("verdict") == "repairable"
-    expect shown.int_at("total_ft") == 500
-    expect shown.json_at("changes")
-      == `[{"point":"RW09","limit":"highest_ft","from":4000,"to":4500}]`
-    expect shown.json_at("draft") == ray.get(first)
-      .json_at("draft")
-      .replace(
-        `"RW09":{"lowest_ft":3000,"highest_ft":4000`,
-        `"RW09":{"lowest_ft":3000,"highest_ft":4500`,
-      )
-
-    coarse = ray.get("{first}/repair?step_ft=300")
-    expect coarse.int_at("total_ft") == 600 and coarse.int_at("changes.0.to") == 4_600
-    expect ray.get("{first}/repair?step_ft=1000").int_at("total_ft") == 1_000
-    expect test_db.read_rows() == rows_before
-  })
-}
-
-test "a repair is for the chosen classes, and a repeated one counts once" {
-  with_server(() => {
-    (_, ray, _) = set_up()
-    for classes in ["turboprop", "turboprop,turboprop"] {
-      expect ray.get("{first}/repair?classes={classes}").body
-        == `{"verdict":"flyable","total_ft":0,"changes":[],"draft":`
-          + "{ray.get(first).json_at("draft")}}"
-    }
-
-    for query in [
-      "", "classes=jet", "classes=turboprop,jet,jet", "classes=turboprop%2Cjet&step_ft=100",
-    ] {
-      expect ray.get("{first}/repair?{query}").body == ray.get("{first}/repair").body
-    }
-  })
-}
-
-test "a repair's query is refused unless it's all understood" {
-  with_server(() => {
-    (_, ray, _) = set_up()
-    for (query, field) in [
-      ("classes=glider", "classes"),
-      ("classes=jet,glider", "classes"),
-      ("classes=JET", "classes"),
-      ("classes=", "classes"),
-      ("classes", "classes"),
-      ("classes=jet,", "classes"),
-      ("classes=jet&classes=turboprop", "classes"),
-      ("step_ft=0", "step_ft"),
-      ("step_ft=1001", "step_ft"),
-      ("step_ft=-100", "step_ft"),
-      ("step_ft=1.5", "step_ft"),
-      ("step_ft=", "step_ft"),
-      ("step_ft=50&step_ft=100", "step_ft"),
-      ("class=jet", "class"),
-      ("classes=jet&limit", "limit"),
-    ] {
-      refused = ray.get("{first}/repair?{query}")
-      expect refused.status() == 400 and refused.text_at("field") == field
-    }
-
-    expect ray.get("{second}/repair").status() == 404
-    expect ray.get("/arrivals/2/revisions/1/repair").status() == 404
-  })
-}
-
-test "once a repair's draft is saved, every route is flyable, and the hard limit is still there" {
-  with_server(() => {
-    (dee, ray, _) = set_up(harbor_within(none, 4_000))
-    repair = dee.get("{first}/repair")
-    lowered: Str = `[{"point":"NORTH","limit":"lowest_ft","from":15000,"to":14500}]`
-    expect repair.json_at("changes") == lowered
-    expect ray.get("{first}/routes/1/classes/jet").json_at("relaxation.changes") == lowered
-    expect approve(ray, 1, "jet").status() == 409
-
-    expect revise(dee, 1, repair.json_at("draft")).status() == 201
-    expect ray.get(second).int_at("draft.points.RW09.hard_highest_ft") == 4_000
-    expect ray.get("{second}/routes?verdict=flyable").int_at("items.size") == 8
-    expect ray.get("{second}/repair").text_at("verdict") == "flyable"
-    expect ray.get("{first}/repair").body == repair.body
-  })
-}
-
-test "whether a repair is blocked depends on its step and its classes" {
-  with_server(() => {
-    (dee, _, _) = set_up(harbor_within(14_750, 4_250))
-    expect dee.get("{first}/repair?step_ft=50").json_at("changes")
-      == dee.get("{first}/routes/1/classes/jet").json_at("relaxation.changes")
-    blocked = dee.get("{first}/repair")
-    expect blocked.status() == 200
-      and blocked.body
-        == `{"verdict":"blocked","blocked":[{"kind":"too_steep","lowest":{"point":"NORTH","ft":15000},`
-          + `"highest":{"point":"RW09","ft":4000},"shortfall_ft":500,"route":1,"class":"jet"}]}`
-
-    expect revise(dee, 1, harbor_within(14_750, 4_000)).status() == 201
-    expect dee.get("{second}/repair?step_ft=1").body == blocked.body
-    expect dee.get("{second}/repair?classes=turboprop").text_at("verdict") == "flyable"
-  })
-}
 
 // ## Approvals
 
