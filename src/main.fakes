@@ -1,6 +1,7 @@
 // Runs the real server beside an empty database, on a simulated network and clock. The tests that
 // do so are in scenes/, and each file there gets these providers by saying `with main`.
 import keys { FakeKeys }
+import sql
 import server/scenarios
 import server/test_db
 
