@@ -1,16 +1,17 @@
-// These tests run the real server beside an empty database, on a simulated network and clock.
+// Approving routes, withdrawing approvals and listing them.
 import tasks
 import server/scenarios { anonymous, kill, start }
-import ./samples { harbor }
-import ./scenes/approval_model { Model, OneOrTwo, Place, approve_everything, save_four_drafts }
-import ./scenes/helpers {
+import ../main { with_server }
+import ../samples { harbor }
+import ./approval_model { Model, OneOrTwo, Place, approve_everything, save_four_drafts }
+import ./helpers {
   add_account, add_arrival, add_staff, admin, approve, copy_from, first, is_refused, listed, ray_id,
   revise, second, set_up, sue_id, withdraw,
 }
 
 with main
 
-// ## Approvals
+// ## Approving and withdrawing
 
 test "a route that's impossible for one class can only be approved for another" {
   with_server(() => {
@@ -64,22 +65,6 @@ test "each revision is judged and approved by its own draft" {
   })
 }
 
-test "an approval that races an edit and another approval is saved once, on its own revision" {
-  with_server(() => {
-    (dee, ray, sue) = set_up()
-    reviewers = [ray, sue]
-    replies = simulate(only: [], () => tasks.map_index(3, i => {
-      if i == 2 { return revise(dee, 1, harbor.replace("15000", "45000")) }
-      approve(reviewers[i], 2, "jet")
-    }))
-
-    expect replies.map(reply => reply.status()) == [204, 204, 201]
-    expect listed(dee.get("{first}/approvals")) == "2 jet"
-    expect listed(dee.get("{second}/approvals")) == ""
-    expect approve(reviewers[0], 2, "jet", revision: 2).status() == 409
-  })
-}
-
 test "a route is approved with names that mean something to SQL, and at the ends of every range" {
   with_server(() => {
     odd = `{"classes": {"0": {"max_descent_ft_per_nm": 0}}, "points": {`
@@ -93,8 +78,6 @@ test "a route is approved with names that mean something to SQL, and at the ends
     expect approved.json_at("items.0.altitudes_ft") == "[100000,100000,-2000]"
   })
 }
-
-// ## Approvals on several arrivals and revisions
 
 test "each approval has the points and altitudes of the route that its URL names" {
   with_server(() => {
@@ -118,37 +101,6 @@ test "a withdrawal leaves the same route and class approved on other arrivals an
       _ = model.withdraw(place)
       model.expect_to_be_listed(ray)
     }
-  })
-}
-
-test "pages of approvals leave nothing out, repeat nothing, and keep to their revision" {
-  with_server(() => {
-    (dee, ray, _) = add_staff()
-    save_four_drafts(dee)
-    path: Str = "/arrivals/2/revisions/1/approvals?limit=2"
-    _ = approve_everything(ray)
-
-    // Two of these pages end between the classes of one route.
-    var page = ray.get(path)
-    expect listed(page) == "1 jet, 1 turboprop"
-    for expected in ["2 turboprop, 3 jet", "3 turboprop, 4 jet", "4 turboprop"] {
-      page = ray.get("{path}&after={page.text_at("next")}")
-      expect listed(page) == expected
-    }
-
-    expect not page.contains(`"next"`)
-  })
-}
-
-test "withdrawing the approvals on one page moves nothing off the next" {
-  with_server(() => {
-    (_, ray, _) =
-      set_up(approved: [(1, "turboprop"), (2, "turboprop"), (3, "turboprop"), (4, "turboprop")])
-    path = "{first}/approvals?limit=2"
-    next = ray.get(path).text_at("next")
-    for route in 1..=2 { expect withdraw(ray, route, "turboprop").status() == 204 }
-
-    expect listed(ray.get("{path}&after={next}")) == "3 turboprop, 4 turboprop"
   })
 }
 
@@ -185,6 +137,57 @@ test "the approvals agree with a plain map, whoever approves, copies and withdra
     }
 
     model.expect_to_be_listed(ray)
+  })
+}
+
+// ## Pages
+
+test "pages of approvals leave nothing out, repeat nothing, and keep to their revision" {
+  with_server(() => {
+    (dee, ray, _) = add_staff()
+    save_four_drafts(dee)
+    path: Str = "/arrivals/2/revisions/1/approvals?limit=2"
+    _ = approve_everything(ray)
+
+    // Two of these pages end between the classes of one route.
+    var page = ray.get(path)
+    expect listed(page) == "1 jet, 1 turboprop"
+    for expected in ["2 turboprop, 3 jet", "3 turboprop, 4 jet", "4 turboprop"] {
+      page = ray.get("{path}&after={page.text_at("next")}")
+      expect listed(page) == expected
+    }
+
+    expect not page.contains(`"next"`)
+  })
+}
+
+test "withdrawing the approvals on one page moves nothing off the next" {
+  with_server(() => {
+    (_, ray, _) =
+      set_up(approved: [(1, "turboprop"), (2, "turboprop"), (3, "turboprop"), (4, "turboprop")])
+    path = "{first}/approvals?limit=2"
+    next = ray.get(path).text_at("next")
+    for route in 1..=2 { expect withdraw(ray, route, "turboprop").status() == 204 }
+
+    expect listed(ray.get("{path}&after={next}")) == "3 turboprop, 4 turboprop"
+  })
+}
+
+// ## Several people at once
+
+test "an approval that races an edit and another approval is saved once, on its own revision" {
+  with_server(() => {
+    (dee, ray, sue) = set_up()
+    reviewers = [ray, sue]
+    replies = simulate(only: [], () => tasks.map_index(3, i => {
+      if i == 2 { return revise(dee, 1, harbor.replace("15000", "45000")) }
+      approve(reviewers[i], 2, "jet")
+    }))
+
+    expect replies.map(reply => reply.status()) == [204, 204, 201]
+    expect listed(dee.get("{first}/approvals")) == "2 jet"
+    expect listed(dee.get("{second}/approvals")) == ""
+    expect approve(reviewers[0], 2, "jet", revision: 2).status() == 409
   })
 }
 
