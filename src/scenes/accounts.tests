@@ -1,7 +1,8 @@
 // Who may add accounts, and what every account may read.
 import server/scenarios { anonymous }
+import ../access { first_admin_id }
 import ../main { with_server }
-import ./helpers { add_account, admin, first, set_up, with_token }
+import ./helpers { add_account, admin, dee_id, first, ids_on, ray_id, set_up, with_token }
 
 with main
 
@@ -14,6 +15,16 @@ test "only an admin adds accounts" {
     expect add_account("ray", :reviewer).post("/accounts", body).status() == 403
     expect add_account("ada", :admin).post("/accounts", body).status() == 201
     expect admin().post("/accounts", `{"name": "eve", "role": "pilot"}`).status() == 400
+  })
+}
+
+test "the accounts are listed in pages" {
+  with_server(() => {
+    _ = (add_account("dee", :designer), add_account("ray", :reviewer))
+    page = admin().get("/accounts?limit=2")
+    last = admin().get("/accounts?limit=2&after={page.text_at("next")}")
+    expect ids_on(page) == [first_admin_id, dee_id] and ids_on(last) == [ray_id]
+    expect not last.contains(`"next"`)
   })
 }
 

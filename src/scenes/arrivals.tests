@@ -6,7 +6,7 @@ import ../draft
 import ../main { with_server }
 import ../samples { harbor, harbor_within, with_field }
 import ./helpers {
-  add_account, add_arrival, add_staff, admin, dee_id, first, revise, second, set_up,
+  add_account, add_arrival, add_staff, admin, dee_id, first, ids_on, revise, second, set_up,
 }
 
 with main
@@ -16,7 +16,7 @@ with main
 test "a designer's draft is saved for everyone to read, and outlasts a restart" {
   with_server(() => {
     (dee, ray, _) = add_staff()
-    saved = add_arrival(dee, harbor)
+    saved = add_arrival(dee, harbor, "Harbor One")
     expect saved.status() == 201 and saved.body == `{"arrival":1,"revision":1,"route_count":4}`
 
     kill()
@@ -27,6 +27,16 @@ test "a designer's draft is saved for everyone to read, and outlasts a restart" 
     expect shown.int_at("designer_id") == dee_id
     expect json.decode<draft.Draft>(shown.json_at("draft")) == json.decode<draft.Draft>(harbor)
     expect ray.get(each("/arrivals/1/revisions/2", "/arrivals/2/revisions/1")).status() == 404
+  })
+}
+
+test "the arrivals are listed in pages" {
+  with_server(() => {
+    dee = add_account("dee", :designer)
+    for _ in 1..=4 { expect add_arrival(dee, harbor).status() == 201 }
+    page = dee.get("/arrivals?limit=2")
+    last = dee.get("/arrivals?limit=2&after={page.text_at("next")}")
+    expect ids_on(page) == [1, 2] and ids_on(last) == [3, 4] and not last.contains(`"next"`)
   })
 }
 
@@ -62,6 +72,21 @@ test "a flawed draft is refused with the place to look, and nothing is saved" {
   })
 }
 
+test "each flaw in a draft's points and legs has its own code" {
+  with_server(() => {
+    dee = add_account("dee", :designer)
+    for (good, bad, code) in [
+      (`"RW27": {"dist`, `"RW72": {"dist`, "unknown_point"),
+      ("12.5", `12.5, "max_descent_ft_per_nm": {"glider": 100}`, "unknown_class"),
+      (`"NORTH":`, `"LONE": {}, "NORTH":`, "unconnected"),
+      (`"RW09": {"low`, `"RW09": {"legs_to": {"MERGE": {"distance_nm": 15}}, "low`, "loop"),
+    ] {
+      refused = add_arrival(dee, harbor.replace(good, bad))
+      expect refused.status() == 400 and refused.text_at("code") == code
+    }
+  })
+}
+
 test "hard limits are saved and shown with the draft, and a point without them shows none" {
   with_server(() => {
     (dee, _, _) = set_up(harbor_within(15_000, 4_250))
@@ -89,6 +114,18 @@ test "a hard limit that lacks its restriction, is tighter or is out of range is 
     }
 
     expect dee.get("/arrivals").int_at("items.size") == 0
+  })
+}
+
+test "an arrival's name has 1 to 100 characters, however many bytes they take" {
+  with_server(() => {
+    dee = add_account("dee", :designer)
+    expect add_arrival(dee, harbor, "é".repeat(100)).status() == 201
+    expect dee.get("/arrivals").text_at("items.0.name") == "é".repeat(100)
+    for count in [0, 101] {
+      refused = add_arrival(dee, harbor, "é".repeat(count))
+      expect refused.status() == 400 and refused.text_at("field") == "name"
+    }
   })
 }
 

@@ -22,8 +22,8 @@ pub fn add_account(name: Str, role: Role) -> TestClient {
   with_token(name, admin().post("/accounts", body).text_at("token"))
 }
 
-// Every scene adds its accounts in this order, so they have these ids. Eve comes after the staff,
-// with whichever role the scene needs.
+// A scene adds these accounts first and in this order, so they have these ids. Eve comes after the
+// staff, with whichever role the scene needs.
 pub const dee_id = 2
 pub const ray_id = 3
 pub const sue_id = 4
@@ -44,8 +44,8 @@ pub fn replace_token(id: Int, by: TestClient = admin()) -> Reply {
 pub const first: Str = "/arrivals/1/revisions/1"
 pub const second: Str = "/arrivals/1/revisions/2"
 
-pub fn add_arrival(client: TestClient, draft: Str) -> Reply {
-  client.post("/arrivals", "\{\"name\": \"Harbor One\", \"draft\": {draft}}")
+pub fn add_arrival(client: TestClient, draft: Str, name: Str = "Sample") -> Reply {
+  client.post("/arrivals", "\{\"name\": {json.quote(name)}, \"draft\": {draft}}")
 }
 
 pub fn revise(client: TestClient, based_on: Int, draft: Str, arrival: Int = 1) -> Reply {
@@ -109,6 +109,11 @@ pub fn listed(page: Reply) -> Text {
       "{page.int_at("items.{i}.route")} {page.text_at("items.{i}.class")}"
     })
     .join(", ")
+}
+
+// The id of each item on a page.
+pub fn ids_on(page: Reply) -> List<Int> {
+  List.filled_by(page.int_at("items.size"), i => page.int_at("items.{i}.id"))
 }
 
 pub data Listed is json.Json {

@@ -4,7 +4,7 @@ import server/test_db
 import ../main { with_server }
 import ../samples { harbor }
 import ./helpers {
-  approval_url, approvals_in, copy_from, counted, first, listed, revise, second, set_up,
+  admin, approval_url, approvals_in, copy_from, counted, first, listed, revise, second, set_up,
 }
 import ./sample_writes { Sample, sample_sender, writes }
 
@@ -149,5 +149,30 @@ test "every write refuses every query name, and changes nothing" {
     rows_before = test_db.read_rows()
     write.expect_to_take_only([], eve)
     expect test_db.read_rows() == rows_before
+  })
+}
+
+test "a list refuses a limit that's out of range" {
+  with_server(() => {
+    for path in ["/accounts", "/arrivals"] {
+      for limit in [0, 101] {
+        refused = admin().get("{path}?limit={limit}")
+        expect refused.status() == 400 and refused.text_at("field") == "limit"
+      }
+    }
+  })
+}
+
+// ## The order of refusals
+
+test "an unwanted query name or body gets its 400 after a 403, and before a 404 or a 409" {
+  with_server(() => {
+    (dee, ray, _) = set_up()
+    (flyable, impossible, unknown) =
+      (approval_url(2, "jet"), approval_url(1, "jet"), approval_url(5, "jet"))
+    expect dee.put("{flyable}?x=1", "").status() == 403 and dee.put(flyable, "junk").status() == 403
+    expect ray.put("{impossible}?x=1", "").status() == 400
+      and ray.put(impossible, "").status() == 409
+    expect ray.put(unknown, "junk").status() == 400 and ray.put(unknown, "").status() == 404
   })
 }

@@ -1,7 +1,7 @@
 // The report on one route for one class.
 import ../main { with_server }
 import ../samples { harbor, harbor_within }
-import ./helpers { approve, first, listed, revise, second, set_up }
+import ./helpers { add_arrival, approve, first, listed, revise, second, set_up }
 
 with main
 
@@ -20,6 +20,47 @@ test "a reviewer sees a route's windows, or its clash and the change that mends 
         + `"highest":{"point":"RW09","ft":4000},"shortfall_ft":500}]`
     expect impossible.json_at("relaxation.changes")
       == `[{"point":"RW09","limit":"highest_ft","from":4000,"to":4500}]`
+  })
+}
+
+// A jet can lose 3,000 feet on the one leg, from A to B. `a` and `b` are their restrictions.
+fn short_draft(a: Str, b: Str) -> Text {
+  `{"classes": {"jet": {"max_descent_ft_per_nm": 300}}, "points": {"A": {`
+    + a
+    + `, "legs_to": {"B": {"distance_nm": 10}}}, "B": {`
+    + b
+    + `}}}`
+}
+
+test "a climb to a floor is a clash, and the floor moves if the ceiling is fixed" {
+  with_server(() => {
+    (_, ray, _) =
+      set_up(short_draft(`"highest_ft": 5000, "hard_highest_ft": 5000`, `"lowest_ft": 5450`))
+    shown = ray.get("{first}/routes/1/classes/jet")
+    expect shown.json_at("clashes")
+      == `[{"kind":"needs_climb","lowest":{"point":"B","ft":5450},`
+        + `"highest":{"point":"A","ft":5000},"shortfall_ft":450}]`
+    expect shown.json_at("relaxation")
+      == `{"total_ft":450,"changes":[{"point":"B","limit":"lowest_ft","from":5450,"to":5000}],`
+        + `"altitudes_ft":[5000,5000]}`
+    expect ray.get("{first}/repair").json_at("changes")
+      == `[{"point":"B","limit":"lowest_ft","from":5450,"to":4950}]`
+  })
+}
+
+test "a ceiling at the top of the range doesn't lift the altitudes, and one a foot lower does" {
+  with_server(() => {
+    (dee, ray, _) = set_up(short_draft(`"lowest_ft": -500, "highest_ft": 100000`, ""))
+    shown = ray.get("{first}/routes/1/classes/jet")
+    expect shown.json_at("altitudes_ft") == "[0,0]"
+    expect shown.json_at("windows")
+      == `[{"point":"A","lowest_ft":-500,"highest_ft":100000},`
+        + `{"point":"B","lowest_ft":-2000,"highest_ft":100000}]`
+
+    lower = short_draft(`"lowest_ft": -500, "highest_ft": 99999`, "")
+    expect add_arrival(dee, lower).status() == 201
+    expect ray.get("/arrivals/2/revisions/1/routes/1/classes/jet").json_at("altitudes_ft")
+      == "[99999,99999]"
   })
 }
 

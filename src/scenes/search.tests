@@ -17,6 +17,18 @@ test "a reviewer lists the impossible routes, and a flyable one has its altitude
   })
 }
 
+test "an empty filter is no filter, and an unknown or repeated verdict is refused" {
+  with_server(() => {
+    (_, ray, _) = set_up()
+    expect listed(ray.get("{first}/routes?class=&verdict="))
+      == "1 jet, 1 turboprop, 2 jet, 2 turboprop, 3 jet, 3 turboprop, 4 jet, 4 turboprop"
+    for query in ["verdict=blocked", "verdict=flyable&verdict=impossible"] {
+      refused = ray.get("{first}/routes?{query}")
+      expect refused.status() == 400 and refused.text_at("field") == "verdict"
+    }
+  })
+}
+
 test "pages of routes leave nothing out, and repeat nothing" {
   with_server(() => {
     (_, ray, _) = set_up()

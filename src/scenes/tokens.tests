@@ -49,6 +49,19 @@ test "an admin who tries to choose a token is refused, and the last one still wo
   })
 }
 
+test "a retry of a replacement gets another token, and only that one works" {
+  with_server(() => {
+    (_, _, sue) = add_staff()
+    keyed = admin().with_header("idempotency-key", "k")
+    (reply, retry) = (replace_token(sue_id, by: keyed), replace_token(sue_id, by: keyed))
+    expect reply.status() == 201 and retry.status() == 201
+    expect reply.text_at("token") != retry.text_at("token")
+    expect with_token("sue", retry.text_at("token")).get("/arrivals").status() == 200
+    expect with_token("sue", reply.text_at("token")).get("/arrivals").status() == 401
+    expect sue.get("/arrivals").status() == 401
+  })
+}
+
 type TokenStep = replace(Int) | change_setting
 
 // Account 1 is the first admin's, and the others have one role each.
