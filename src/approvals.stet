@@ -36,7 +36,7 @@ pub fn add_routes(edit router: http.Router<User>) {
   })
 }
 
-data Approval is Json, Row {
+data Listed is Json, Row {
   route: Int,
   points: List<Text>,
   class: Text,
@@ -50,9 +50,9 @@ fn list_approvals(
   arrival: Int,
   revision: Int,
   paging: Only<owned.Wanted<100>>,
-) -> Page<Approval> {
+) -> Page<Listed> {
   _ = arrivals.find_revision(arrival, revision)
-  db.page<Approval>(approvals_of(arrival, revision), "route, class", paging.value.page())
+  db.page<Listed>(approvals_of(arrival, revision), "route, class", paging.value.page())
 }
 
 fn approvals_of(arrival: Int, revision: Int) -> sql.Rows<access.Approvals> {
