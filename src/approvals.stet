@@ -9,7 +9,7 @@ import server/row_ids
 import server/verbs { Verbs }
 import ./access { Reviewer, User }
 import ./arrivals
-import ./copies { Flight, Pair }
+import ./copies { Pair }
 import ./descent { Altitude }
 import ./draft { Draft, Name, can_fly }
 import ./inputs { NoBody, NoQuery, Only }
@@ -36,6 +36,22 @@ pub fn add_routes(edit router: http.Router<User>) {
   })
 }
 
+// A route, by its number in one revision, is approved for a class at these altitudes. Its points
+// are left out, since a copy's 20,000 approvals wouldn't fit in a request's memory with them.
+pub data Approval { route: Int, class: Name, altitudes_ft: List<Altitude> }
+pub Approval is Row
+
+fn of_revision(arrival: Int, revision: Int) -> sql.Where<access.Approvals> {
+  "arrival_id = {arrival} and revision = {revision}"
+}
+
+fn approvals_of(arrival: Int, revision: Int) -> sql.Rows<access.Approvals> {
+  access.approvals().where(of_revision(arrival, revision))
+}
+
+// ## Listing
+
+// The reply's members, in their order.
 data Listed is Json, Row {
   route: Int,
   points: List<Text>,
@@ -55,15 +71,30 @@ fn list_approvals(
   db.page<Listed>(approvals_of(arrival, revision), "route, class", paging.value.page())
 }
 
-fn approvals_of(arrival: Int, revision: Int) -> sql.Rows<access.Approvals> {
-  access.approvals().where("arrival_id = {arrival} and revision = {revision}")
+// ## Approving
+
+// The revision whose routes are being approved. `routes` are its draft's, which are listed just
+// once.
+type Subject {
+  pub readonly arrival: Int,
+  pub readonly revision: Int,
+  pub readonly draft: Draft,
+  routes: List<Route>,
+}
+  claim @routes == routes.of_saved(@draft) and routes.lists_the_routes(@draft, @routes)
+
+fn Subject.new(arrival: Int, revision: Int, take draft: Draft) -> Subject {
+  all = routes.of_saved(draft)
+  Subject { arrival, revision, draft, routes: all }
 }
 
-// The revision whose routes are being approved, with its draft.
-data Subject { arrival: Int, revision: Int, draft: Draft }
+// Returns none if there's no such route, or no such class.
+fn Subject.points_of(self, route: Int, class: Name) -> Route? {
+  claim result == routes.find(@draft, route, class)
 
-// A route, with its points, and the altitudes at which it's being approved for a class.
-data Judged { route: Int, points: [Name], class: Name, altitudes: [Altitude] }
+  if route < 1 or not @draft.classes.has(class) { return none }
+  @routes.get(route - 1)
+}
 
 fn approve(
   reviewer: Reviewer,
@@ -76,13 +107,13 @@ fn approve(
   _body: NoBody,
 ) {
   // What's saved is what the URL names.
-  claim before save(by, _, subject, judged) {
+  claim before save(by, _, subject, saving) {
     by.id == reviewer.id
       and subject.arrival == arrival
       and subject.revision == revision
-      and judged.size == 1
-      and judged[0].route == route
-      and judged[0].class == class
+      and saving.size == 1
+      and saving[0].route == route
+      and saving[0].class == class
   }
 
   claim if succeeds { save returned _ }
@@ -96,20 +127,30 @@ fn approve(
   }
 
   saved = arrivals.find_revision_in(edit tx, arrival, revision).draft.value
-  points = error.found(routes.find(saved, route, class))
-  plan = descent.plan(saved.course(points, class))
+  subject = Subject(arrival, revision, saved)
+  points = error.found(subject.points_of(route, class))
+  plan = descent.plan(subject.draft.course(points, class))
     else fail error.conflict("this class can't fly this route", code: "impossible_route")
 
-  judged = Judged { route, points, class, altitudes: plan.altitudes }
   locks.approvals(edit tx, arrival, revision, :with_others)
-  save(reviewer, edit tx, Subject { arrival, revision, draft: saved }, [judged])
+  save(reviewer, edit tx, subject, [Approval { route, class, altitudes_ft: plan.altitudes }])
 }
+
+// ## Copying
 
 data Source is Json { from: Int }
 data Copied is Json { copied: Int, already_approved: Int, not_copied: List<Pair> }
 
 // A retry may be shown these classes' names, since the revision that has them is never deleted.
 Copied is row_ids.Searchable { skip not_copied }
+
+spec fn Copied.counts_the_plan(self) -> Bool {
+  any copies.plan returned planned {
+    @copied == planned.copies.size
+      and @already_approved == planned.already_approved
+      and @not_copied == planned.not_copied
+  }
+}
 
 fn copy_approvals(
   reviewer: Reviewer,
@@ -119,51 +160,22 @@ fn copy_approvals(
   _query: NoQuery,
   source: Source,
 ) -> Copied {
-  // All that it can do to approvals is add some, for the caller, to the revision that the URL
-  // names.
+  // All that it does to approvals is add the planned ones, for the caller, to the URL's revision.
   claim never uses access.approvals_to_edit except [save]
-  claim before save(by, _, subject, _) {
+  claim before save(by, _, subject, saving) {
     by.id == reviewer.id
-      and subject.arrival == arrival
-      and subject.revision == revision
+      and (subject.arrival, subject.revision) == (arrival, revision)
       and 1 <= source.from < revision
+      and any copies.plan returned planned { saving == planned.copies }
   }
 
-  // It has the revision's approvals to itself before it reads any.
-  claim before approvals_of(_, _) {
-    any locks.approvals(_, in_arrival, number, mode) returned _ {
-      in_arrival == arrival and number == revision and mode is :alone
-    }
+  // The plan is made from this arrival's two drafts, once no one else can change the counts.
+  claim before approvals_of(_, _) { locks.has_approvals_alone(arrival, revision) }
+  claim before copies.plan(from, _, to, _, _) {
+    arrivals.was_read_in(arrival, source.from, from) and arrivals.was_read_in(arrival, revision, to)
   }
 
-  // The plan is made from this arrival's two drafts, and is what's saved and what's replied.
-  claim before copies.plan(from, _, to, _) {
-    (any arrivals.find_revision_in(_, in_arrival, number) returned found {
-      in_arrival == arrival and number == source.from and identical(found.draft.value, from)
-    })
-      and any arrivals.find_revision_in(_, in_arrival, number) returned found {
-        in_arrival == arrival and number == revision and identical(found.draft.value, to)
-      }
-  }
-
-  claim before save(_, _, _, saving) {
-    any copies.plan(_, _, _, _) returned planned {
-      saving.size == planned.copies.size and every i, made in planned.copies {
-        saving[i].route == made.route
-          and saving[i].class == made.class
-          and saving[i].altitudes == made.altitudes_ft
-      }
-    }
-  }
-
-  claim if succeeds { save returned _ }
-  claim if succeeds {
-    any copies.plan(_, _, _, _) returned planned {
-      result.copied == planned.copies.size
-        and result.already_approved == planned.already_approved
-        and result.not_copied == planned.not_copied
-    }
-  }
+  claim if succeeds { save returned _ and result.counts_the_plan() }
 
   later = arrivals.find_revision_in(edit tx, arrival, revision).draft.value
   if not (1 <= source.from < revision) {
@@ -174,22 +186,15 @@ fn copy_approvals(
 
   // The originals need no lock, since one statement reads them all as they were at one moment.
   locks.approvals(edit tx, arrival, revision, :alone)
-  originals = tx.all<Flight>("""
+  originals = tx.all<Approval>("""
     select route, class, altitudes_ft from {approvals_of(arrival, source.from)}
     order by route, class
     """)
   approved = tx.all<Pair>("select route, class from {approvals_of(arrival, revision)}")
 
-  plan = copies.plan(earlier, originals, later, Set.of(approved))
-  all = routes.of_saved(later)
-  judged = plan.copies.map(flight => Judged {
-    route: flight.route,
-    points: all[flight.route - 1],
-    class: flight.class,
-    altitudes: flight.altitudes_ft,
-  })
-
-  save(reviewer, edit tx, Subject { arrival, revision, draft: later }, judged)
+  subject = Subject(arrival, revision, later)
+  plan = copies.plan(earlier, originals, subject.draft, subject.routes, Set.of(approved))
+  save(reviewer, edit tx, subject, plan.copies)
   Copied {
     copied: plan.copies.size,
     already_approved: plan.already_approved,
@@ -197,25 +202,30 @@ fn copy_approvals(
   }
 }
 
-data NewApproval is Row {
+// ## Saving and withdrawing
+
+data NewRow is Row {
   arrival_id: Int,
   revision: Int,
-  route: Int,
-  class: Name,
+  approval: Approval,
   points: Route,
-  altitudes_ft: List<Altitude>,
   reviewer_id: Int,
 }
 
-// If a route is already approved, the first approval stands.
-fn save(reviewer: Reviewer, edit tx: Tx, subject: Subject, judged: [Judged]) {
-  proved require every one in judged {
-    routes.find(subject.draft, one.route, one.class) is some(points) and points == one.points
-  }
+fn Subject.row_for(self, approval: Approval, reviewer_id: Int) -> NewRow {
+  claim result.points == routes.find(@draft, approval.route, approval.class)
 
+  points =
+    @points_of(approval.route, approval.class) else panic("only a draft's routes are approved")
+  NewRow { arrival_id: @arrival, revision: @revision, approval, points, reviewer_id }
+}
+
+// If a route is already approved, the first approval stands.
+fn save(reviewer: Reviewer, edit tx: Tx, subject: Subject, approvals: [Approval]) {
   // An impossible route has no such altitudes, so it can't get here.
-  proved require every one in judged {
-    can_fly(subject.draft, one.points, one.class, one.altitudes)
+  proved require every one in approvals {
+    routes.find(subject.draft, one.route, one.class) is some(points)
+      and can_fly(subject.draft, points, one.class, one.altitudes_ft)
   }
 
   claim if succeeds {
@@ -223,20 +233,10 @@ fn save(reviewer: Reviewer, edit tx: Tx, subject: Subject, judged: [Judged]) {
   }
 
   // Each row has its own copy of the points, so 20,000 at once wouldn't fit in a request's memory.
-  for batch in judged.chunks(1_000) {
-    rows = batch.map(one => NewApproval {
-      arrival_id: subject.arrival,
-      revision: subject.revision,
-      route: one.route,
-      class: one.class,
-      points: one.points,
-      altitudes_ft: one.altitudes,
-      reviewer_id: reviewer.id,
-    })
-
+  for batch in approvals.chunks(1_000) {
     _ = tx.insert_all(
       access.approvals_to_edit(reviewer),
-      rows,
+      batch.map(approval => subject.row_for(approval, reviewer.id)),
       on_conflict: "(arrival_id, revision, route, class) do nothing",
     )
   }
@@ -255,20 +255,15 @@ fn withdraw(
   _query: NoQuery,
   _body: NoBody,
 ) {
-  claim before access.approvals_to_edit(_) {
-    any locks.approvals(_, in_arrival, number, _) returned _ {
-      in_arrival == arrival and number == revision
-    }
-  }
-
+  claim before access.approvals_to_edit(_) { locks.has_approvals(arrival, revision) }
   claim if succeeds {
     after access.approvals_to_edit(_) returned _ { access.hold_token returned _ }
   }
 
   locks.approvals(edit tx, arrival, revision, :with_others)
   tx.must_change("""
-    delete from {access.approvals_to_edit(reviewer)}
-    where arrival_id = {arrival} and revision = {revision} and route = {route} and class = {class}
+    delete from {access.approvals_to_edit(reviewer).where(of_revision(arrival, revision))}
+    where route = {route} and class = {class}
     """)
 
   access.hold_token(reviewer.by, edit tx)

@@ -129,6 +129,13 @@ pub fn find_revision_in(edit tx: Tx, arrival: Int, revision: Int) -> Revision {
   error.found(tx.one<Revision>(select_revision(arrival, revision)))
 }
 
+// For claims: this is the draft that `find_revision_in` returned for that arrival and revision.
+pub spec fn was_read_in(arrival: Int, revision: Int, draft: Draft) -> Bool {
+  any find_revision_in(_, in_arrival, number) returned found {
+    in_arrival == arrival and number == revision and identical(found.draft.value, draft)
+  }
+}
+
 fn select_revision(arrival: Int, revision: Int) -> sql.Statement<Revision> {
   "select * from {access.revisions()} where arrival_id = {arrival} and number = {revision}"
 }

@@ -2,14 +2,15 @@ import json
 import ./samples { harbor }
 
 // Route 3 of Harbor is WEST, MERGE and RW09. A jet loses all that it can on the second leg.
-const west: Flight = Flight { route: 3, class: "jet", altitudes_ft: [12_000, 8_500, 4_000] }
+const west: Approval = Approval { route: 3, class: "jet", altitudes_ft: [12_000, 8_500, 4_000] }
 
 fn plan_for(later: Str, approved: [Pair] = []) -> Plan {
-  plan(json.decode<Draft>(harbor), [west], json.decode<Draft>(later), Set.of(approved))
+  saved = json.decode<Draft>(later)
+  plan(json.decode<Draft>(harbor), [west], saved, routes.of_saved(saved), Set.of(approved))
 }
 
 fn copied_to(route: Int) -> Plan {
-  Plan { copies: [Flight { ..west, route }], already_approved: 0, not_copied: [] }
+  Plan { copies: [Approval { ..west, route }], already_approved: 0, not_copied: [] }
 }
 
 fn left_out() -> Plan {

@@ -13,6 +13,19 @@ pub fn approvals(edit tx: Tx, arrival: Int, revision: Int, mode: Mode) {
   lock(edit tx, "approvals {arrival} {revision}", mode)
 }
 
+// For claims: a revision's lock has been asked for, in either mode, or to have it alone.
+pub spec fn has_approvals(arrival: Int, revision: Int) -> Bool {
+  any approvals(_, in_arrival, number, _) returned _ {
+    in_arrival == arrival and number == revision
+  }
+}
+
+pub spec fn has_approvals_alone(arrival: Int, revision: Int) -> Bool {
+  any approvals(_, in_arrival, number, mode) returned _ {
+    in_arrival == arrival and number == revision and mode is :alone
+  }
+}
+
 // Guards an account's token. Its writes only take this as their last step, so a replacement, which
 // needs it alone, never waits for more than their commits.
 pub fn token(edit tx: Tx, account: Int, mode: Mode) { lock(edit tx, "token {account}", mode) }

@@ -25,18 +25,12 @@ claim never uses access.approvals_to_edit except [approvals.save, approvals.with
 
 // The draft that was judged is the one that this transaction read for that arrival and revision.
 claim before approvals.save(_, _, subject, _) inside db.change {
-  any arrivals.find_revision_in(_, arrival, revision) returned found {
-    arrival == subject.arrival
-      and revision == subject.revision
-      and identical(found.draft.value, subject.draft)
-  }
+  arrivals.was_read_in(subject.arrival, subject.revision, subject.draft)
 }
 
 // No approval is added to a revision until the same transaction has locked that revision's.
 claim before approvals.save(_, _, subject, _) inside db.change {
-  any locks.approvals(_, arrival, revision, _) returned _ {
-    arrival == subject.arrival and revision == subject.revision
-  }
+  locks.has_approvals(subject.arrival, subject.revision)
 }
 
 // No route writes until the same transaction has seen that its caller's token is still good.
