@@ -58,6 +58,35 @@ pub Draft is Json { is_saved = true }
 // A draft is stored as JSON, and is judged by what's read back.
 pub proof fn reads_back(draft: Draft) { claim json.try_decode<Draft>(json.encode(draft)) == draft }
 
+// ## What a restriction is
+
+// Which of a point's two restrictions is meant: its floor or its ceiling.
+pub type Side = lowest_ft | highest_ft
+
+// What the designer entered, if anything.
+pub spec fn entered(draft: Draft, name: Name, side: Side) -> Altitude? {
+  point = try draft.points.get(name)
+  if side is :lowest_ft { point.lowest_ft } else { point.highest_ft }
+}
+
+// A missing restriction is as good as one at that end of the range.
+pub spec fn floor_of(draft: Draft, name: Name) -> Int {
+  entered(draft, name, :lowest_ft) else min_altitude
+}
+
+pub spec fn ceiling_of(draft: Draft, name: Name) -> Int {
+  entered(draft, name, :highest_ft) else max_altitude
+}
+
+// The furthest that a restriction may be moved.
+pub spec fn hard_limit(draft: Draft, name: Name, side: Side) -> Int {
+  if side is :lowest_ft {
+    draft.points.get(name)?.hard_lowest_ft else min_altitude
+  } else {
+    draft.points.get(name)?.hard_highest_ft else max_altitude
+  }
+}
+
 // ## What it means to fly a route
 // These use the designer's own numbers, with nothing rounded.
 
@@ -73,11 +102,8 @@ pub spec fn can_descend(draft: Draft, route: [Name], class: Name, altitudes: [Al
   }
 }
 
-spec fn can_cross(draft: Draft, name: Name, altitude: Int) -> Bool {
-  point = draft.points.get(name) else return false
-  if point.lowest_ft is some(lowest) and altitude < lowest { return false }
-  if point.highest_ft is some(highest) and altitude > highest { return false }
-  true
+spec fn can_cross(draft: Draft, name: Name, altitude: Altitude) -> Bool {
+  draft.points.has(name) and floor_of(draft, name) <= altitude <= ceiling_of(draft, name)
 }
 
 spec fn can_lose(draft: Draft, from: Name, to: Name, class: Name, feet: Int) -> Bool {
@@ -103,14 +129,6 @@ pub spec fn is_flyable(draft: Draft, route: [Name], class: Name) -> Bool {
 
 // ## Courses
 
-pub spec fn floor_of(draft: Draft, name: Name) -> Int {
-  draft.points.get(name)?.lowest_ft else min_altitude
-}
-
-pub spec fn ceiling_of(draft: Draft, name: Name) -> Int {
-  draft.points.get(name)?.highest_ft else max_altitude
-}
-
 // What `Draft.course` returns, for claims about routes and classes that the code hasn't asked for.
 pub spec fn course_of(draft: Draft, route: [Name], class: Name) -> [Crossing] {
   range_list(0, route.size).map(i => Crossing {
@@ -135,17 +153,6 @@ pub fn Draft.course(self, route: [Name], class: Name) -> List<Crossing> {
     descent.is_descent(result, altitudes) == can_descend(self, route, class, altitudes)
   }
 
-  claim every i, crossing in result {
-    crossing.floor == (@points.get(route[i])?.lowest_ft else min_altitude)
-      and crossing.ceiling == (@points.get(route[i])?.highest_ft else max_altitude)
-      and crossing.max_drop
-        == if i == 0 {
-          0
-        } else {
-          hundredths_of_drop(self, route[i - 1], route[i], class) / 100
-        }
-  }
-
   List.filled_by(route.size, i => {
     point = @point(route[i])
     Crossing {
@@ -160,8 +167,8 @@ pub fn Draft.course(self, route: [Name], class: Name) -> List<Crossing> {
 pub fn Draft.loosest_course(self, route: [Name], class: Name) -> List<Crossing> {
   claim result.size == route.size
   claim every i, crossing in result {
-    crossing.floor == (@points.get(route[i])?.hard_lowest_ft else min_altitude)
-      and crossing.ceiling == (@points.get(route[i])?.hard_highest_ft else max_altitude)
+    crossing.floor == hard_limit(self, route[i], :lowest_ft)
+      and crossing.ceiling == hard_limit(self, route[i], :highest_ft)
       and crossing.max_drop == @course(route, class)[i].max_drop
   }
 
@@ -195,8 +202,8 @@ fn Draft.max_drop(self, from: Name, to: Name, class: Name) -> Drop {
 pub spec fn agree_on(a: Draft, b: Draft, route: [Name], class: Name) -> Bool {
   a.classes.get(class) == b.classes.get(class)
     and (every name in route {
-      a.points.get(name)?.lowest_ft == b.points.get(name)?.lowest_ft
-        and a.points.get(name)?.highest_ft == b.points.get(name)?.highest_ft
+      entered(a, name, :lowest_ft) == entered(b, name, :lowest_ft)
+        and entered(a, name, :highest_ft) == entered(b, name, :highest_ft)
     })
     and every i in 1..route.size {
       are_alike(
@@ -209,8 +216,8 @@ pub spec fn agree_on(a: Draft, b: Draft, route: [Name], class: Name) -> Bool {
 
 pub spec fn agree_on_hard_limits(a: Draft, b: Draft, route: [Name]) -> Bool {
   every name in route {
-    a.points.get(name)?.hard_lowest_ft == b.points.get(name)?.hard_lowest_ft
-      and a.points.get(name)?.hard_highest_ft == b.points.get(name)?.hard_highest_ft
+    hard_limit(a, name, :lowest_ft) == hard_limit(b, name, :lowest_ft)
+      and hard_limit(a, name, :highest_ft) == hard_limit(b, name, :highest_ft)
   }
 }
 

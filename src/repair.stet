@@ -6,8 +6,8 @@
 import format { Flat }
 import json { Json }
 import ./cover { Moves }
-import ./draft { Draft, Name, Point, ceiling_of, floor_of, is_flyable }
-import ./report { Change, Clash, Restriction, entered, hard_limit }
+import ./draft { Draft, Name, Point, ceiling_of, entered, floor_of, hard_limit, is_flyable }
+import ./report { Change, Clash, Restriction }
 import ./routes { Route, is_route }
 import ./worst { Worst }
 
@@ -96,8 +96,8 @@ spec fn is_best_repair(best: Draft, draft: Draft, classes: [Name], step: Step) -
 spec fn are_the_changes(draft: Draft, other: Draft, changes: [Change]) -> Bool {
   (every change in changes {
     change.from != change.to
-      and entered(draft, change.point, change.limit) == change.from
-      and entered(other, change.point, change.limit) == change.to
+      and entered(draft, change.point, change.side) == change.from
+      and entered(other, change.point, change.side) == change.to
   })
     and (every name, _ in draft.points {
       (lowered(draft, other, name) == 0 or any change in changes { change.moves(name, :lowest_ft) })
@@ -174,7 +174,7 @@ spec fn are_in_order_of_names(changes: [Change]) -> Bool {
   every j, later in changes {
     every i in 0..j {
       changes[i].point < later.point
-        or (changes[i].moves(later.point, :lowest_ft) and later.limit is :highest_ft)
+        or (changes[i].moves(later.point, :lowest_ft) and later.side is :highest_ft)
     }
   }
 }
@@ -371,8 +371,8 @@ fn changes_between(draft: Draft, repaired: Draft, names: [Name]) -> List<Change>
 
     invariant every change in changes {
       change.from != change.to
-        and entered(draft, change.point, change.limit) == change.from
-        and entered(repaired, change.point, change.limit) == change.to
+        and entered(draft, change.point, change.side) == change.from
+        and entered(repaired, change.point, change.side) == change.to
     }
 
     invariant every name in names[..i] {
@@ -388,11 +388,11 @@ fn changes_between(draft: Draft, repaired: Draft, names: [Name]) -> List<Change>
 
     (given, moved) = (draft.point(point), repaired.point(point))
     if given.lowest_ft is some(from) and moved.lowest_ft is some(to) and to != from {
-      changes.push(Change { point, limit: :lowest_ft, from, to })
+      changes.push(Change { point, side: :lowest_ft, from, to })
     }
 
     if given.highest_ft is some(from) and moved.highest_ft is some(to) and to != from {
-      changes.push(Change { point, limit: :highest_ft, from, to })
+      changes.push(Change { point, side: :highest_ft, from, to })
     }
   }
 

@@ -11,7 +11,7 @@ fn summary(repair: Repair) -> Text {
   match repair {
     :flyable(found) => "flyable {found.total_ft}"
     :repairable(found) => "{found.total_ft}: "
-      + found.changes.map(change => "{change.point} {change.limit.name} {change.to}").join(", ")
+      + found.changes.map(change => "{change.point} {change.side.name} {change.to}").join(", ")
     :blocked(found) => "blocked: "
       + found.blocked
         .map(each => {
@@ -157,13 +157,13 @@ test "the repair is the best that trying them all finds" (
   var edited = copy given
   for change in found.changes {
     edit point = edited.points[change.point]
-    edit limit = if change.limit is :lowest_ft { point.lowest_ft } else { point.highest_ft }
-    expect limit == change.from and change.to != change.from
-    limit = change.to
+    edit side = if change.side is :lowest_ft { point.lowest_ft } else { point.highest_ft }
+    expect side == change.from and change.to != change.from
+    side = change.to
   }
 
   expect edited == found.draft
-  expect found.changes.map(change => (change.point, Int(change.limit))).is_sorted()
+  expect found.changes.map(change => (change.point, Int(change.side))).is_sorted()
 }
 
 test "a blocked repair has the worst of each pair's blocked clashes in the routes' reports" (

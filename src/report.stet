@@ -3,7 +3,9 @@
 import json { Json }
 import ./clashes
 import ./descent { Altitude, Crossing }
-import ./draft { Draft, Name, can_descend, can_fly }
+import ./draft {
+  Draft, Name, Side, can_descend, can_fly, ceiling_of, entered, floor_of, hard_limit,
+}
 import ./relaxation
 import ./routes { has_no_repeats }
 
@@ -24,8 +26,8 @@ pub data Clash { kind: ClashKind, lowest: Restriction, highest: Restriction, sho
 
 // With these changes made, the route can be flown at `altitudes_ft`.
 pub data Relaxation { total_ft: Int, changes: List<Change>, altitudes_ft: List<Altitude> }
-pub type Limit = lowest_ft | highest_ft
-pub data Change { point: Name, limit: Limit, from: Altitude, to: Altitude }
+pub data Change { point: Name, side: Side, from: Altitude, to: Altitude }
+pub Change is Json { side as "limit" }
 
 // ## What a report has to say
 // These use the draft's own names and numbers.
@@ -36,20 +38,14 @@ spec fn can_fly_through(draft: Draft, route: [Name], class: Name, at: Int, altit
   }
 }
 
-// What the designer entered, if anything.
-pub spec fn entered(draft: Draft, name: Name, limit: Limit) -> Altitude? {
-  point = try draft.points.get(name)
-  if limit is :lowest_ft { point.lowest_ft } else { point.highest_ft }
-}
-
 // By how many feet an altitude is on the wrong side of a restriction at `ft`.
-spec fn overshoot(limit: Limit, ft: Int, altitude: Int) -> Int {
-  max(if limit is :lowest_ft { ft - altitude } else { altitude - ft }, 0)
+spec fn overshoot(side: Side, ft: Int, altitude: Int) -> Int {
+  max(if side is :lowest_ft { ft - altitude } else { altitude - ft }, 0)
 }
 
-spec fn miss(draft: Draft, name: Name, limit: Limit, altitude: Int) -> Int {
-  ft = entered(draft, name, limit) else return 0
-  overshoot(limit, ft, altitude)
+spec fn miss(draft: Draft, name: Name, side: Side, altitude: Int) -> Int {
+  ft = entered(draft, name, side) else return 0
+  overshoot(side, ft, altitude)
 }
 
 // Some descent misses the floor at `low` and the ceiling at `high` by no more than `feet` in all.
@@ -107,28 +103,17 @@ spec fn are_the_clashes(draft: Draft, route: [Name], class: Name, shown: [Clash]
 // Each change moves a different one of the route's restrictions, from where the designer put it.
 spec fn are_changes_to(draft: Draft, route: [Name], changes: [Change]) -> Bool {
   (every change in changes {
-    route.has(change.point) and entered(draft, change.point, change.limit) == change.from
+    route.has(change.point) and entered(draft, change.point, change.side) == change.from
   })
     and every j in 0..changes.size {
-      every i in 0..j { not changes[i].moves(changes[j].point, changes[j].limit) }
+      every i in 0..j { not changes[i].moves(changes[j].point, changes[j].side) }
     }
 }
 
-pub spec fn Change.moves(self, name: Name, limit: Limit) -> Bool {
-  @point == name and @limit == limit
-}
-
-// The furthest that a restriction may be moved.
-pub spec fn hard_limit(draft: Draft, name: Name, limit: Limit) -> Int {
-  if limit is :lowest_ft {
-    draft.points.get(name)?.hard_lowest_ft else descent.min_altitude
-  } else {
-    draft.points.get(name)?.hard_highest_ft else descent.max_altitude
-  }
-}
+pub spec fn Change.moves(self, name: Name, side: Side) -> Bool { @point == name and @side == side }
 
 spec fn Change.is_allowed(self, draft: Draft) -> Bool {
-  overshoot(@limit, hard_limit(draft, @point, @limit), @to) == 0
+  overshoot(@side, hard_limit(draft, @point, @side), @to) == 0
 }
 
 // Moving both restrictions to their hard limits wouldn't make up the shortfall.
@@ -143,15 +128,15 @@ spec fn meets_after(
   draft: Draft,
   changes: [Change],
   name: Name,
-  limit: Limit,
+  side: Side,
   altitude: Int,
 ) -> Bool {
-  if any change in changes { change.moves(name, limit) } {
+  if any change in changes { change.moves(name, side) } {
     every change in changes {
-      if change.moves(name, limit) { overshoot(limit, change.to, altitude) == 0 }
+      if change.moves(name, side) { overshoot(side, change.to, altitude) == 0 }
     }
   } else {
-    miss(draft, name, limit, altitude) == 0
+    miss(draft, name, side, altitude) == 0
   }
 }
 
@@ -175,7 +160,7 @@ spec fn mends(
 pub spec fn Change.feet(self) -> Int { (@to - @from).abs() }
 
 spec fn Change.loosens(self) -> Bool {
-  if @limit is :lowest_ft { @to < @from } else { @to > @from }
+  if @side is :lowest_ft { @to < @from } else { @to > @from }
 }
 
 // Its changes mend the route and add up to its total, and no others that do move fewer feet.
@@ -427,11 +412,11 @@ fn name_relaxation(route: [Name], course: [Crossing], found: relaxation.Relaxati
 
     (given, relaxed) = (course[i], found.course[i])
     if relaxed.floor != given.floor {
-      changes.push(Change { point, limit: :lowest_ft, from: given.floor, to: relaxed.floor })
+      changes.push(Change { point, side: :lowest_ft, from: given.floor, to: relaxed.floor })
     }
 
     if relaxed.ceiling != given.ceiling {
-      changes.push(Change { point, limit: :highest_ft, from: given.ceiling, to: relaxed.ceiling })
+      changes.push(Change { point, side: :highest_ft, from: given.ceiling, to: relaxed.ceiling })
     }
   }
 

@@ -42,11 +42,11 @@ fn north_to_rw09_within(north: Int?, rw09: Int?) -> Impossible {
 
 test "a relaxation goes as far as each hard limit, and one foot decides whether it's blocked" {
   expect north_to_rw09_within(none, 4_000).relaxation?.changes
-    == [Change { point: "NORTH", limit: :lowest_ft, from: 15_000, to: 14_500 }]
+    == [Change { point: "NORTH", side: :lowest_ft, from: 15_000, to: 14_500 }]
 
   expect north_to_rw09_within(14_750, 4_250).relaxation?.changes == [
-    Change { point: "NORTH", limit: :lowest_ft, from: 15_000, to: 14_750 },
-    Change { point: "RW09", limit: :highest_ft, from: 4_000, to: 4_250 },
+    Change { point: "NORTH", side: :lowest_ft, from: 15_000, to: 14_750 },
+    Change { point: "RW09", side: :highest_ft, from: 4_000, to: 4_250 },
   ]
 
   (north, rw09) = each((14_751, 4_250), (14_750, 4_249))
@@ -115,7 +115,7 @@ test "a report only names restrictions that the designer entered, and its change
 
   for change in suggested.changes {
     edit point = edited.points.get(change.point) else panic("it's one of the route's")
-    match change.limit {
+    match change.side {
       :lowest_ft => {
         expect point.lowest_ft == change.from
         point.lowest_ft = change.to

@@ -7,8 +7,8 @@ spec fn is_course_of(draft: Draft, route: [Name], class: Name, course: [Crossing
       descent.is_descent(course, altitudes) == can_descend(draft, route, class, altitudes)
     })
     and every i, crossing in course {
-      crossing.floor == (entered(draft, route[i], :lowest_ft) else descent.min_altitude)
-        and crossing.ceiling == (entered(draft, route[i], :highest_ft) else descent.max_altitude)
+      crossing.floor == floor_of(draft, route[i])
+        and crossing.ceiling == ceiling_of(draft, route[i])
     }
 }
 
@@ -122,8 +122,8 @@ proof fn some_clash_is_blocked(
 
 // ## Relaxations
 
-spec fn limit_of(crossing: Crossing, limit: Limit) -> Int {
-  if limit is :lowest_ft { crossing.floor } else { crossing.ceiling }
+spec fn restriction_at(crossing: Crossing, side: Side) -> Int {
+  if side is :lowest_ft { crossing.floor } else { crossing.ceiling }
 }
 
 // There's one change for each difference between the two courses at their first `count` points.
@@ -140,8 +140,8 @@ spec fn names_the_changes(
     and (every change in changes {
       change.loosens() and any i in 0..count {
         change.point == route[i]
-          and change.from == limit_of(course[i], change.limit)
-          and change.to == limit_of(relaxed[i], change.limit)
+          and change.from == restriction_at(course[i], change.side)
+          and change.to == restriction_at(relaxed[i], change.side)
       }
     })
     and (every i in 0..count {
@@ -151,7 +151,7 @@ spec fn names_the_changes(
           or any change in changes { change.moves(route[i], :highest_ft) })
     })
     and every j in 0..changes.size {
-      every i in 0..j { not changes[i].moves(changes[j].point, changes[j].limit) }
+      every i in 0..j { not changes[i].moves(changes[j].point, changes[j].side) }
     }
 }
 
@@ -184,8 +184,8 @@ proof fn mended_route_is_within_hard_limits(
   claim descent.flies(loosest, altitudes)
 }
 
-spec fn feet_at(changes: [Change], name: Name, limit: Limit) -> Int {
-  changes.sum(change => if change.moves(name, limit) { change.feet() } else { 0 })
+spec fn feet_at(changes: [Change], name: Name, side: Side) -> Int {
+  changes.sum(change => if change.moves(name, side) { change.feet() } else { 0 })
 }
 
 spec fn feet_before(changes: [Change], route: [Name], count: Int) -> Int {
