@@ -11,7 +11,7 @@ import ./access { Reviewer, User }
 import ./arrivals
 import ./copies { Pair }
 import ./descent { Altitude }
-import ./draft { Draft, Name, can_fly }
+import ./draft { Draft, Name, can_fly, is_flyable }
 import ./inputs { NoBody, NoQuery, Only }
 import ./locks
 import ./routes { Route }
@@ -121,7 +121,7 @@ fn approve(
   // A route that can be flown isn't refused.
   claim after arrivals.find_revision_in(_, _, _) returned found {
     if routes.find(found.draft.value, route, class) is some(points)
-        and any altitudes: List<Altitude> { can_fly(found.draft.value, points, class, altitudes) } {
+        and is_flyable(found.draft.value, points, class) {
       save called
     }
   }

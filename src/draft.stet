@@ -206,7 +206,7 @@ pub spec fn agree_on(a: Draft, b: Draft, route: [Name], class: Name) -> Bool {
         and entered(a, name, :highest_ft) == entered(b, name, :highest_ft)
     })
     and every i in 1..route.size {
-      are_alike(
+      legs_agree(
         leg_between(a, route[i - 1], route[i]),
         leg_between(b, route[i - 1], route[i]),
         class,
@@ -221,7 +221,7 @@ pub spec fn agree_on_hard_limits(a: Draft, b: Draft, route: [Name]) -> Bool {
   }
 }
 
-spec fn are_alike(a: Leg?, b: Leg?, class: Name) -> Bool {
+spec fn legs_agree(a: Leg?, b: Leg?, class: Name) -> Bool {
   a?.distance_nm == b?.distance_nm
     and a?.max_descent_ft_per_nm.get(class) == b?.max_descent_ft_per_nm.get(class)
 }

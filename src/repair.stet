@@ -36,7 +36,7 @@ spec fn raised(draft: Draft, other: Draft, name: Name) -> Int {
 }
 
 // The two points have the same kinds of restriction, the same hard limits and the same legs.
-spec fn are_alike(a: Point, b: Point) -> Bool {
+spec fn differ_only_in_feet(a: Point, b: Point) -> Bool {
   (a.lowest_ft is none) == (b.lowest_ft is none)
     and (a.highest_ft is none) == (b.highest_ft is none)
     and a.hard_lowest_ft == b.hard_lowest_ft
@@ -44,21 +44,26 @@ spec fn are_alike(a: Point, b: Point) -> Bool {
     and identical(a.legs_to, b.legs_to)
 }
 
+// The two drafts differ at most in where their restrictions are.
+spec fn has_same_shape(other: Draft, draft: Draft) -> Bool {
+  identical(other.classes, draft.classes)
+    and (every name: Name { other.points.has(name) == draft.points.has(name) })
+    and every name, point in draft.points {
+      other.points.get(name) is some(moved) and differ_only_in_feet(point, moved)
+    }
+}
+
 spec fn is_whole_steps(feet: Int, step: Step) -> Bool { feet >= 0 and feet % step == 0 }
 
 // `other` only differs by restrictions that are looser by whole steps, and within their hard
 // limits.
 spec fn loosens(other: Draft, draft: Draft, step: Step) -> Bool {
-  identical(other.classes, draft.classes)
-    and (every name: Name { other.points.has(name) == draft.points.has(name) })
-    and every name, point in draft.points {
-      other.points.get(name) is some(moved)
-        and are_alike(point, moved)
-        and is_whole_steps(lowered(draft, other, name), step)
-        and is_whole_steps(raised(draft, other, name), step)
-        and floor_of(other, name) >= hard_limit(draft, name, :lowest_ft)
-        and ceiling_of(other, name) <= hard_limit(draft, name, :highest_ft)
-    }
+  has_same_shape(other, draft) and every name, _ in draft.points {
+    is_whole_steps(lowered(draft, other, name), step)
+      and is_whole_steps(raised(draft, other, name), step)
+      and floor_of(other, name) >= hard_limit(draft, name, :lowest_ft)
+      and ceiling_of(other, name) <= hard_limit(draft, name, :highest_ft)
+  }
 }
 
 spec fn is_all_flyable(draft: Draft, classes: [Name]) -> Bool {

@@ -4,7 +4,7 @@ import json { Json }
 import ./clashes
 import ./descent { Altitude, Crossing }
 import ./draft {
-  Draft, Name, Side, can_descend, can_fly, ceiling_of, entered, floor_of, hard_limit,
+  Draft, Name, Side, can_descend, can_fly, ceiling_of, entered, floor_of, hard_limit, is_flyable,
 }
 import ./relaxation
 import ./routes { has_no_repeats }
@@ -180,8 +180,7 @@ pub fn of(draft: Draft, route: [Name], class: Name) -> Report {
   proved require has_no_repeats(route)
   claim if result is :flyable(found) { can_fly(draft, route, class, found.altitudes_ft) }
   claim if result is :impossible(found) {
-    not found.clashes.is_empty()
-      and every altitudes: List<Altitude> { not can_fly(draft, route, class, altitudes) }
+    not found.clashes.is_empty() and not is_flyable(draft, route, class)
   }
 
   claim if result is :impossible(found) { are_the_clashes(draft, route, class, found.clashes) }

@@ -9,7 +9,7 @@ import server/verbs { Verbs }
 import ./access { User }
 import ./arrivals
 import ./descent { Altitude }
-import ./draft { Draft, Name, can_fly }
+import ./draft { Draft, Name, can_fly, is_flyable }
 import ./inputs { NoQuery, Only }
 import ./repair { Repair, Step }
 import ./report { Report }
@@ -45,8 +45,7 @@ data Summary is Json {
 }
 
 spec fn true_verdict(draft: Draft, points: [Name], class: Name) -> Verdict {
-  is_flyable = any altitudes: List<Altitude> { can_fly(draft, points, class, altitudes) }
-  if is_flyable { :flyable } else { :impossible }
+  if is_flyable(draft, points, class) { :flyable } else { :impossible }
 }
 
 spec fn Search.wants(self, draft: Draft, points: [Name], class: Name) -> Bool {
@@ -193,7 +192,7 @@ fn summarize(draft: Draft, number: Int, points: Route, class: Name) -> Summary {
   claim if result.verdict is :flyable {
     result.altitudes_ft is some(altitudes) and can_fly(draft, points, class, altitudes)
   } else {
-    every altitudes: List<Altitude> { not can_fly(draft, points, class, altitudes) }
+    not is_flyable(draft, points, class)
   }
 
   altitudes_ft = descent.plan(draft.course(points, class))?.altitudes

@@ -74,14 +74,6 @@ proof fn flyable_route_has_no_clash(draft: Draft, route: Route, class: Name) {
   }
 }
 
-spec fn has_same_shape(other: Draft, draft: Draft) -> Bool {
-  identical(other.classes, draft.classes)
-    and (every name: Name { other.points.has(name) == draft.points.has(name) })
-    and every name, point in draft.points {
-      other.points.get(name) is some(moved) and are_alike(point, moved)
-    }
-}
-
 proof fn routes_are_the_same(other: Draft, draft: Draft, route: Route) {
   require has_same_shape(other, draft)
   claim is_route(other, route) == is_route(draft, route)
