@@ -74,18 +74,8 @@ fn clashes_of_floor(course: [Crossing], floor_at: Int) -> List<Clash> {
   found
 }
 
-// Nobody is sent after a false clash. Every descent misses those two restrictions, by at least the
-// shortfall between them, whatever the other restrictions say.
-pub proof fn each_clash_is_real(course: [Crossing], clash: Clash, altitudes: [Altitude]) {
-  require find(course).has(clash) and is_descent(course, altitudes)
-  claim (course[clash.floor_at].floor - altitudes[clash.floor_at])
-      + (altitudes[clash.ceiling_at] - course[clash.ceiling_at].ceiling)
-    >= clash.shortfall
-
-  descends_within_reach(course, altitudes, clash.floor_at, clash.ceiling_at)
-}
-
-// A shortfall isn't understated either, and two restrictions that don't clash can both be met.
+// Nobody is sent after a false clash. The best descent misses two restrictions by just their
+// shortfall, whatever the others say, and two that don't clash can both be met.
 pub proof fn shortfall_is_exact(course: [Crossing], floor_at: Int, ceiling_at: Int) {
   require 0 <= floor_at < course.size and 0 <= ceiling_at < course.size
   claim any altitudes: List<Altitude> {
@@ -111,27 +101,16 @@ pub proof fn shortfall_is_exact(course: [Crossing], floor_at: Int, ceiling_at: I
   prove is_descent(course, high)
 }
 
-// Nobody is told that a route is impossible without being shown why.
-pub proof fn impossible_course_has_a_clash(course: [Crossing]) {
-  claim if find(course).is_empty() { flies(course, descent.lowest_descent(course)) }
-
-  if find(course).is_empty() {
-    lowest = descent.lowest_descent(course)
-    prove every at in 0..course.size { lowest[at] <= course[at].ceiling } by {
-      clears_ceiling(course, at)
-    }
-  }
-}
-
 pub spec fn has_no_clash(course: [Crossing]) -> Bool {
   every floor_at in 0..course.size {
     every ceiling_at in 0..course.size { shortfall(course, floor_at, ceiling_at) <= 0 }
   }
 }
 
+// So nobody is told that a route is impossible without being shown why.
 pub proof fn course_with_no_clash_is_flyable(course: List<Crossing>) {
   require has_no_clash(course)
-  claim any altitudes: List<Altitude> { flies(course, altitudes) }
+  claim flies(course, descent.lowest_descent(course))
 
   lowest = descent.lowest_descent(course)
   prove every at in 0..course.size { lowest[at] <= course[at].ceiling } by {

@@ -242,7 +242,10 @@ pub fn of(draft: Draft, route: [Name], class: Name) -> Report {
 
   course = draft.course(route, class)
   plan = descent.plan(course) else {
-    proof clashes.impossible_course_has_a_clash(course)
+    prove not clashes.has_no_clash(course) by {
+      if clashes.has_no_clash(course) { clashes.course_with_no_clash_is_flyable(course) }
+    }
+
     named = name_clashes(route, course)
     proof named_clashes_are_the_drafts(draft, route, class, course, named)
 

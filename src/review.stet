@@ -109,18 +109,7 @@ fn page_of_routes(draft: Draft, search: Search) -> Page<Summary> {
     every item in result.items { search.shows_rightly(draft, routes.of_saved(draft), item) }
   }
 
-  // A search that fits on one page hides no route, such as an impossible one.
-  claim if succeeds and search.after == 0 and result.next is none {
-    every points: Route {
-      every class, _ in draft.classes {
-        if routes.is_route(draft, points) and search.wants(draft, points, class) {
-          any item in result.items { item.points == points and item.class == class }
-        }
-      }
-    }
-  }
-
-  // Nor does a longer one. Each page has every match up to the place that its `next` names.
+  // A search hides no route. Each page has every match up to the place that its `next` names.
   claim if succeeds {
     any end: Int {
       search.has_matches_up_to(
