@@ -55,13 +55,32 @@ pub Reviewer is verbs.Caller<User> {
 // No role includes another, so that nobody reviews their own draft.
 fn account_in_role(caller: SignedIn<User>, role: Role, edit tx: Tx) -> Int {
   if caller.role != Int(role) { fail error.forbidden() }
-  confirm_token(caller, edit tx)
+  check_token_at_start(caller, edit tx)
   caller.id.id
 }
 
+// ## Tokens
+// A write checks its caller's token twice, and main.stet claims that none leaves either check out.
+
 // A request is signed in before its body is read, and its token may have been replaced since. So
-// the transaction that acts on it looks again.
-pub fn confirm_token(caller: SignedIn<User>, edit tx: Tx) {
+// admitting its caller looks again, in the transaction that acts on it.
+fn check_token_at_start(caller: SignedIn<User>, edit tx: Tx) {
+  claim if succeeds { refuse_replaced_token returned _ }
+
+  refuse_replaced_token(caller, edit tx)
+}
+
+// A write may be slow, or wait for another. So its last step looks at its token once more, and
+// keeps that from being replaced until the commit.
+pub fn check_token_at_end(caller: SignedIn<User>, edit tx: Tx) {
+  claim before refuse_replaced_token(_, _) { locks.token(account: caller.id.id) called }
+  claim if succeeds { refuse_replaced_token returned _ }
+
+  locks.token(edit tx, caller.id.id, :with_others)
+  refuse_replaced_token(caller, edit tx)
+}
+
+fn refuse_replaced_token(caller: SignedIn<User>, edit tx: Tx) {
   hash = caller.id.token_hash else return
   own = Accounts.readable(caller.owner())
   if tx.one<Int>("select id from {own} where token_hash = {hash}") is none {
@@ -69,15 +88,7 @@ pub fn confirm_token(caller: SignedIn<User>, edit tx: Tx) {
   }
 }
 
-// A write may be slow, or wait for another. So it ends with this, which looks at its token once
-// more, and keeps that from being replaced until the commit.
-pub fn hold_token(caller: SignedIn<User>, edit tx: Tx) {
-  claim before confirm_token(_, _) { locks.token(account: caller.id.id) called }
-  claim if succeeds { confirm_token returned _ }
-
-  locks.token(edit tx, caller.id.id, :with_others)
-  confirm_token(caller, edit tx)
-}
+// ## Signing in
 
 // The first migration adds this account, whose token is the setting ADMIN_TOKEN.
 pub const first_admin_id = 1

@@ -37,17 +37,13 @@ data NewAccount is Json { name: Name, role: Role }
 
 // Only the token's hash is stored, so this reply is the one time that it's shown.
 fn add_account(admin: Admin, edit tx: Tx, _query: NoQuery, new: NewAccount) -> http.Response {
-  claim if succeeds {
-    after access.accounts_to_edit(_) returned _ { access.hold_token returned _ }
-  }
-
   token = auth.new_token()
   id = row.required(tx.execute_one<Int>("""
     insert into {access.accounts_to_edit(admin)} (name, role, token_hash)
     values ({new.name}, {new.role}, {token.hash}) returning id
     """))
 
-  access.hold_token(admin.by(), edit tx)
+  access.check_token_at_end(admin.by(), edit tx)
   http.json(201, json.object().put("id", id).finish()).with_token("token", token)
 }
 
@@ -57,8 +53,9 @@ fn replace_apart(database: db.Database, by: Staff<User>, id: Int) -> http.Respon
   slots.run_when_free("replace_token", () => 1, 30s, () => {
     with db.Pool = db.new_pool(), db.Db = database {
       db.change(tx => {
+        reply = replace_token(Admin.admit(by, (), edit tx), edit tx, id)
         tx.record(())
-        replace_token(Admin.admit(by, (), edit tx), edit tx, id)
+        reply
       })
     }
   }) else fail error.unavailable()
@@ -67,7 +64,7 @@ fn replace_apart(database: db.Database, by: Staff<User>, id: Int) -> http.Respon
 // The account's last token stops working, so this is also how to shut out someone who has left.
 fn replace_token(admin: Admin, edit tx: Tx, id: Int) -> http.Response {
   claim before access.accounts_to_edit(_) {
-    access.hold_token returned _
+    access.check_token_at_end returned _
       and any locks.token(_, account, mode) returned _ { account == id and mode is :alone }
   }
 
@@ -77,7 +74,7 @@ fn replace_token(admin: Admin, edit tx: Tx, id: Int) -> http.Response {
 
   // The admin's own token is checked before the update, since it may be the one that's replaced.
   locks.token(edit tx, id, :alone)
-  access.hold_token(admin.by(), edit tx)
+  access.check_token_at_end(admin.by(), edit tx)
 
   token = auth.new_token()
   tx.must_change(

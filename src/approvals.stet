@@ -228,10 +228,6 @@ fn save(reviewer: Reviewer, edit tx: Tx, subject: Subject, approvals: [Approval]
       and can_fly(subject.draft, points, one.class, one.altitudes_ft)
   }
 
-  claim if succeeds {
-    after access.approvals_to_edit(_) returned _ { access.hold_token returned _ }
-  }
-
   // Each row has its own copy of the points, so 20,000 at once wouldn't fit in a request's memory.
   for batch in approvals.chunks(1_000) {
     _ = tx.insert_all(
@@ -241,7 +237,7 @@ fn save(reviewer: Reviewer, edit tx: Tx, subject: Subject, approvals: [Approval]
     )
   }
 
-  access.hold_token(reviewer.by, edit tx)
+  access.check_token_at_end(reviewer.by, edit tx)
 }
 
 // Any reviewer may withdraw an approval. It's 404 if there's none.
@@ -256,9 +252,6 @@ fn withdraw(
   _body: NoBody,
 ) {
   claim before access.approvals_to_edit(_) { locks.has_approvals(arrival, revision) }
-  claim if succeeds {
-    after access.approvals_to_edit(_) returned _ { access.hold_token returned _ }
-  }
 
   locks.approvals(edit tx, arrival, revision, :with_others)
   tx.must_change("""
@@ -266,5 +259,5 @@ fn withdraw(
     where route = {route} and class = {class}
     """)
 
-  access.hold_token(reviewer.by, edit tx)
+  access.check_token_at_end(reviewer.by, edit tx)
 }

@@ -73,9 +73,6 @@ fn save_revision(
   draft: Draft,
 ) -> Saved {
   claim before access.revisions_to_add(_) { routes.all(draft) returned _ }
-  claim if succeeds {
-    after access.revisions_to_add(_) returned _ { access.hold_token returned _ }
-  }
 
   found = routes.all(draft) catch flaw { fail refusal(flaw) }
   tx.execute("""
@@ -83,7 +80,7 @@ fn save_revision(
     values ({arrival}, {number}, {json.AsText(draft)}, {designer.id})
     """)
 
-  access.hold_token(designer.by, edit tx)
+  access.check_token_at_end(designer.by, edit tx)
   Saved { arrival, revision: number, route_count: found.size }
 }
 

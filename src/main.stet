@@ -34,10 +34,26 @@ claim before approvals.save(_, _, subject, _) inside db.change {
 }
 
 // No route writes until the same transaction has seen that its caller's token is still good.
-claim before access.accounts_to_edit(_) inside db.change { access.confirm_token returned _ }
-claim before access.arrivals_to_edit(_) inside db.change { access.confirm_token returned _ }
-claim before access.revisions_to_add(_) inside db.change { access.confirm_token returned _ }
-claim before access.approvals_to_edit(_) inside db.change { access.confirm_token returned _ }
+claim before access.accounts_to_edit(_) inside db.change { access.check_token_at_start returned _ }
+claim before access.arrivals_to_edit(_) inside db.change { access.check_token_at_start returned _ }
+claim before access.revisions_to_add(_) inside db.change { access.check_token_at_start returned _ }
+claim before access.approvals_to_edit(_) inside db.change { access.check_token_at_start returned _ }
+
+// No route commits without checking the token again. `record` is the last step of every change.
+claim before db.Tx.record(_, _) inside db.change { access.check_token_at_end returned _ }
+
+// Nothing is written after that check, apart from a new token. `wrapped` is one run of a route's
+// handler, whereas a change may run it again after a deadlock.
+claim before access.arrivals_to_edit(_) inside db.wrapped { access.check_token_at_end never called }
+claim before access.revisions_to_add(_) inside db.wrapped { access.check_token_at_end never called }
+
+claim before access.approvals_to_edit(_) inside db.wrapped {
+  access.check_token_at_end never called
+}
+
+claim before access.accounts_to_edit(_) inside db.wrapped, accounts.replace_token {
+  access.check_token_at_end never called or locks.token(mode: :alone) called
+}
 
 fn add_routes(edit router: http.Router<User>, opened: db.Database) {
   from opened
