@@ -22,17 +22,30 @@ pub Role is Row
 // The account that a request was signed in as, and by which token. The first admin's has no hash.
 pub type User { id: Int, token_hash: [u8; 32]? }
 
-pub check Admin { staff: Staff<User> }
+pub check Admin { staff: Staff<User>, pub readonly by: SignedIn<User> }
 
 pub Admin is verbs.Caller<User> {
   checks = ["admin"]
-  fn admit(take by: Staff<User>, _given: (), edit tx: Tx) -> Admin {
-    _ = account_in_role(http.caller_of_staff(by), :admin, edit tx)
-    Admin { staff: by }
+  fn admit(take staff: Staff<User>, _given: (), edit tx: Tx) -> Admin {
+    by = http.caller_of_staff(staff)
+    _ = account_in_role(by, :admin, edit tx)
+    Admin { staff, by }
   }
 }
 
-pub fn Admin.by(self) -> SignedIn<User> { http.caller_of_staff(@staff) }
+// An admin, for a route that can't wait for one of the pool's connections, as admitting an `Admin`
+// would. It reaches no table until `confirm` has checked its token in the route's own transaction.
+pub check PendingAdmin { staff: Staff<User> }
+
+pub PendingAdmin is verbs.Caller<User> {
+  checks = ["admin"]
+  fn admit(take staff: Staff<User>, _given: (), edit _tx: verbs.NoDatabase) -> PendingAdmin {
+    check_role(http.caller_of_staff(staff), :admin)
+    PendingAdmin { staff }
+  }
+}
+
+pub fn PendingAdmin.confirm(self, edit tx: Tx) -> Admin { Admin.admit(@staff, (), edit tx) }
 
 pub check Designer { pub readonly id: Int, pub readonly by: SignedIn<User> }
 
@@ -53,8 +66,12 @@ pub Reviewer is verbs.Caller<User> {
 }
 
 // No role includes another, so that nobody reviews their own draft.
-fn account_in_role(caller: SignedIn<User>, role: Role, edit tx: Tx) -> Int {
+fn check_role(caller: SignedIn<User>, role: Role) {
   if caller.role != Int(role) { fail error.forbidden() }
+}
+
+fn account_in_role(caller: SignedIn<User>, role: Role, edit tx: Tx) -> Int {
+  check_role(caller, role)
   check_token_at_start(caller, edit tx)
   caller.id.id
 }

@@ -4,12 +4,12 @@ import json { Json }
 import sql { Row }
 import server/auth
 import server/db { Page, Tx }
-import server/http { Staff }
+import server/http
 import server/owned
 import server/row
 import server/slots
 import server/verbs { Verbs }
-import ./access { Admin, Role, User }
+import ./access { Admin, PendingAdmin, Role, User }
 import ./inputs { NoBody, NoQuery, Only }
 import ./locks
 
@@ -22,7 +22,9 @@ pub fn add_routes(edit router: http.Router<User>, database: db.Database) {
   // A token is never stored, so a retry can't be sent the same one. It gets a new one.
   router.write(
     "POST /accounts/:id/token",
-    (by: Staff<User>, id: Int, _query: NoQuery, _body: NoBody) => replace_apart(database, by, id),
+    (admin: PendingAdmin, id: Int, _query: NoQuery, _body: NoBody) => {
+      replace_token_on_own_connection(database, admin, id)
+    },
   )
 }
 
@@ -43,17 +45,23 @@ fn add_account(admin: Admin, edit tx: Tx, _query: NoQuery, new: NewAccount) -> h
     values ({new.name}, {new.role}, {token.hash}) returning id
     """))
 
-  access.check_token_at_end(admin.by(), edit tx)
+  access.check_token_at_end(admin.by, edit tx)
   http.json(201, json.object().put("id", id).finish()).with_token("token", token)
 }
 
 // A busy account's writes can take every connection in the pool, so this opens one of its own. Just
 // one is open at a time, and admins take turns at it.
-fn replace_apart(database: db.Database, by: Staff<User>, id: Int) -> http.Response {
+fn replace_token_on_own_connection(
+  database: db.Database,
+  admin: PendingAdmin,
+  id: Int,
+) -> http.Response {
   slots.run_when_free("replace_token", () => 1, 30s, () => {
     with db.Pool = db.new_pool(), db.Db = database {
+      // It's a `change` so that the rules in main.stet cover it. One that writes only commits if it
+      // has recorded a note, and this server's notes are all empty.
       db.change(tx => {
-        reply = replace_token(Admin.admit(by, (), edit tx), edit tx, id)
+        reply = replace_token(admin.confirm(edit tx), edit tx, id)
         tx.record(())
         reply
       })
@@ -74,7 +82,7 @@ fn replace_token(admin: Admin, edit tx: Tx, id: Int) -> http.Response {
 
   // The admin's own token is checked before the update, since it may be the one that's replaced.
   locks.token(edit tx, id, :alone)
-  access.check_token_at_end(admin.by(), edit tx)
+  access.check_token_at_end(admin.by, edit tx)
 
   token = auth.new_token()
   tx.must_change(
