@@ -15,7 +15,9 @@ import ./approvals
 import ./arrivals
 import ./database
 import ./locks
-import ./review
+import ./repair_handler
+import ./report_handler
+import ./search
 
 // `save_revision` lists a draft's routes first, so no other code may add a revision.
 claim never uses access.revisions_to_add except [arrivals.save_revision]
@@ -60,7 +62,9 @@ fn add_routes(edit router: http.Router<User>, opened: db.Database) {
 
   accounts.add_routes(edit router, opened)
   arrivals.add_routes(edit router)
-  review.add_routes(edit router)
+  search.add_routes(edit router)
+  report_handler.add_routes(edit router)
+  repair_handler.add_routes(edit router)
   approvals.add_routes(edit router)
   router.health("/healthz", () => true)
 }

@@ -1,7 +1,6 @@
-// Shows which of a revision's routes are flyable, why the others aren't, and how to repair them.
-// Nothing here is stored, so every answer is worked out from the revision itself.
+// Lists a revision's routes with their verdicts, a page at a time. No verdict is stored, so each is
+// worked out from the revision itself.
 import error
-import format { Flat }
 import json { Json }
 import server/db { Page }
 import server/http { SignedIn }
@@ -10,20 +9,14 @@ import ./access { User }
 import ./arrivals
 import ./descent { Altitude }
 import ./draft { Draft, Name, can_fly, is_flyable }
-import ./inputs { NoQuery, Only }
-import ./repair { Repair, Step }
-import ./report { Report }
+import ./inputs { Only }
 import ./routes { Route }
 
 pub fn add_routes(edit router: http.Router<User>) {
-  // These may judge every route for every class. On the largest draft, a search takes 0.4 s and a
-  // repair 1 s.
+  // A search may judge every route for every class, which takes 0.4 s on the largest draft.
   router.with(http.Options { cpu: 5s }, group => {
     group.read("GET /arrivals/:arrival/revisions/:revision/routes", list_routes)
-    group.read("GET /arrivals/:arrival/revisions/:revision/repair", show_repair)
   })
-
-  router.read("GET /arrivals/:arrival/revisions/:revision/routes/:route/classes/:class", show_route)
 }
 
 type Verdict = flyable | impossible
@@ -204,111 +197,4 @@ pub proof fn other_branches_change_no_summary(
   }
 
   draft.other_branches_are_ignored(a, b, points, class)
-}
-
-data Detail is Json { route: Int, points: Route, class: Name, report: Flat<Report> }
-
-fn show_route(
-  _: SignedIn<User>,
-  request: http.Request,
-  arrival: Int,
-  revision: Int,
-  route: Int,
-  class: Name,
-  _query: NoQuery,
-) -> Detail {
-  // The reply is worked out from the revision that the URL names.
-  claim if succeeds {
-    any arrivals.find_revision(in_arrival, number) returned found {
-      in_arrival == arrival
-        and number == revision
-        and detail_of(found.draft.value, route, class) returns detail
-        and identical(detail, result)
-    }
-  }
-
-  saved = arrivals.find_revision(arrival, revision).draft.value
-  shown = request.compute(() => detail_of(saved, route, class))
-
-  // This has the prover look at what `compute` returned.
-  prove shown.route == route
-  shown
-}
-
-fn detail_of(draft: Draft, route: Int, class: Name) -> Detail {
-  claim fails == (routes.find(draft, route, class) is none)
-  claim if succeeds {
-    result.route == route
-      and result.class == class
-      and routes.find(draft, route, class) == result.points
-      and result.report.value == report.of(draft, result.points, class)
-  }
-
-  points = error.found(routes.find(draft, route, class))
-  Detail { route, points, class, report: Flat(report.of(draft, points, class)) }
-}
-
-// `classes=` is an empty list, and doesn't stand for all of them.
-data RepairQuery { classes: Text? = none, step_ft: Step = 100 }
-RepairQuery is http.Query { null_is_none = false }
-
-fn show_repair(
-  _: SignedIn<User>,
-  request: http.Request,
-  arrival: Int,
-  revision: Int,
-  query: Only<RepairQuery>,
-) -> Repair {
-  // The reply is worked out from the revision that the URL names, as the query asks.
-  claim if succeeds {
-    any arrivals.find_revision(in_arrival, number) returned found {
-      in_arrival == arrival
-        and number == revision
-        and repair_of(found.draft.value, query.value) returns expected
-        and identical(expected, result)
-    }
-  }
-
-  saved = arrivals.find_revision(arrival, revision).draft.value
-  shown = request.compute(() => repair_of(saved, query.value))
-
-  // This has the prover look at what `compute` returned.
-  prove if shown is :blocked(found) { not found.blocked.is_empty() }
-  shown
-}
-
-fn repair_of(draft: Draft, query: RepairQuery) -> Repair {
-  claim fails == (chosen_classes(draft, query.classes) fails _)
-  claim if succeeds {
-    chosen_classes(draft, query.classes) returns classes
-      and identical(result, repair.of(draft, classes, query.step_ft))
-  }
-
-  repair.of(draft, chosen_classes(draft, query.classes), query.step_ft)
-}
-
-// Each is there once, in order of their names.
-fn chosen_classes(draft: Draft, listed: Str?) -> List<Name> {
-  claim fails
-    == (listed is some(text) and any name in text.parts(',') {
-      every class, _ in draft.classes { class.bytes != name }
-    })
-
-  claim if succeeds {
-    every class: Name {
-      result.has(class)
-        == (draft.classes.has(class) and match listed {
-          some(text) => text.parts(',').has(class.bytes)
-          none => true
-        })
-    }
-  }
-
-  all = draft.classes.keys().sorted()
-  names = (listed else return all).split(',').list()
-  if not names.all(name => all.any(class => class == name)) {
-    fail error.with_field(error.bad_request("must list some of the draft's classes"), "classes")
-  }
-
-  all.filter(class => names.has(class))
 }
