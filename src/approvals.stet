@@ -144,11 +144,11 @@ data Copied is Json { copied: Int, already_approved: Int, not_copied: List<Pair>
 // A retry may be shown these classes' names, since the revision that has them is never deleted.
 Copied is row_ids.Searchable { skip not_copied }
 
-spec fn Copied.counts_the_plan(self) -> Bool {
-  any copies.plan returned planned {
-    @copied == planned.copies.size
-      and @already_approved == planned.already_approved
-      and @not_copied == planned.not_copied
+spec fn Copied.counts_the_outcome(self) -> Bool {
+  any copies.decide returned outcome {
+    @copied == outcome.copies.size
+      and @already_approved == outcome.already_approved
+      and @not_copied == outcome.not_copied
   }
 }
 
@@ -160,22 +160,23 @@ fn copy_approvals(
   _query: NoQuery,
   source: Source,
 ) -> Copied {
-  // All that it does to approvals is add the planned ones, for the caller, to the URL's revision.
+  // All that it does to approvals is add the copies that were decided on, for the caller, to the
+  // URL's revision.
   claim never uses access.approvals_to_edit except [save]
   claim before save(by, _, subject, saving) {
     by.id == reviewer.id
       and (subject.arrival, subject.revision) == (arrival, revision)
       and 1 <= source.from < revision
-      and any copies.plan returned planned { saving == planned.copies }
+      and any copies.decide returned outcome { saving == outcome.copies }
   }
 
-  // The plan is made from this arrival's two drafts, once no one else can change the counts.
+  // That's decided from this arrival's two drafts, once no one else can change the counts.
   claim before approvals_of(_, _) { locks.has_approvals_alone(arrival, revision) }
-  claim before copies.plan(from, _, to, _, _) {
+  claim before copies.decide(from, _, to, _, _) {
     arrivals.was_read_in(arrival, source.from, from) and arrivals.was_read_in(arrival, revision, to)
   }
 
-  claim if succeeds { save returned _ and result.counts_the_plan() }
+  claim if succeeds { save returned _ and result.counts_the_outcome() }
 
   later = arrivals.find_revision_in(edit tx, arrival, revision).draft.value
   if not (1 <= source.from < revision) {
@@ -193,12 +194,12 @@ fn copy_approvals(
   approved = tx.all<Pair>("select route, class from {approvals_of(arrival, revision)}")
 
   subject = Subject(arrival, revision, later)
-  plan = copies.plan(earlier, originals, subject.draft, subject.routes, Set.of(approved))
-  save(reviewer, edit tx, subject, plan.copies)
+  outcome = copies.decide(earlier, originals, subject.draft, subject.routes, Set.of(approved))
+  save(reviewer, edit tx, subject, outcome.copies)
   Copied {
-    copied: plan.copies.size,
-    already_approved: plan.already_approved,
-    not_copied: plan.not_copied,
+    copied: outcome.copies.size,
+    already_approved: outcome.already_approved,
+    not_copied: outcome.not_copied,
   }
 }
 

@@ -13,7 +13,7 @@ pub Pair is Json
 pub Pair is Row
 
 // The copies have the later revision's route numbers, and `not_copied` has the earlier one's.
-pub data Plan { copies: List<Approval>, already_approved: Int, not_copied: List<Pair> }
+pub data Outcome { copies: List<Approval>, already_approved: Int, not_copied: List<Pair> }
 
 // ## What becomes of an approval
 // `before` and `after` are the two drafts' routes, in order of their numbers.
@@ -52,13 +52,13 @@ spec fn is_copy_of(made: Approval, original: Approval, before: [Route], after: [
 
 // `originals` are the earlier draft's approvals. `after` has the later one's routes, and `approved`
 // its approvals.
-pub fn plan(
+pub fn decide(
   earlier: Draft,
   originals: [Approval],
   later: Draft,
   after: [Route],
   approved: Set<Pair>,
-) -> Plan {
+) -> Outcome {
   proved require after == routes.of_saved(later) and routes.lists_the_routes(later, after)
   spec before = routes.of_saved(earlier)
 
@@ -94,7 +94,7 @@ pub fn plan(
   earlier_routes = routes.of_saved(earlier)
   numbers = route_numbers(after)
 
-  var found = Plan { copies: [], already_approved: 0, not_copied: [] }
+  var found = Outcome { copies: [], already_approved: 0, not_copied: [] }
   for at, original in originals {
     invariant found.not_copied
       == originals[..at]

@@ -59,7 +59,7 @@ pub Migrations is db.Schema {
         """,
     ),
     db_rules.on_update("approval_is_final", "approval", "false"),
-    db.step("check_new_approvals", check_new_approvals),
+    db.step("check_new_approvals", retired_row_trigger),
     // A stored token would be a second way into this account, which a new ADMIN_TOKEN didn't close.
     db.step(
       "first_admin_has_no_stored_token",
@@ -69,10 +69,13 @@ pub Migrations is db.Schema {
           check (id <> 1 or token_hash is null)
         """,
     ),
-    db.step("check_new_approvals_together", check_new_approvals_together).ignorable(),
+    // It's ignorable because it checks the same rules as the trigger that it replaces, so a build
+    // that lacks it works as before.
+    db.step("check_new_approvals_together", approval_trigger).ignorable(),
     // A row that refers to an account locks that account's keys until it's committed, and new ones
     // may lock them ahead of an update that's waiting. A partial index doesn't make its column a
-    // key, so replacing a token waits for none of them.
+    // key, so replacing a token waits for none of them. It's ignorable because hashes stay unique,
+    // and no build names the constraint. The next step keeps earlier builds out all the same.
     db.step(
       "token_is_not_a_key",
       """
@@ -93,7 +96,7 @@ pub Migrations is db.Schema {
 //
 // A copy may add 20,000 approvals, so a statement reads each draft once, and looks up each leg once
 // for each class, with the extremes of all the altitudes that were given for it.
-const check_new_approvals_together: Sql = """
+const approval_trigger: Sql = """
   create function check_approvals() returns trigger language plpgsql as $$
   declare
     target record;
@@ -160,8 +163,9 @@ const check_new_approvals_together: Sql = """
   drop function check_approval()
   """
 
-// The first form of that check, which read the whole draft again for each row.
-const check_new_approvals: Sql = """
+// No longer in force, since `approval_trigger` drops it. It read the whole draft again for each
+// row, and is only kept because a migration that has run can't be edited.
+const retired_row_trigger: Sql = """
   create function check_approval() returns trigger language plpgsql as $$
   declare
     body jsonb := (

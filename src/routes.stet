@@ -112,31 +112,31 @@ pub fn all(draft: Draft) -> List<Route> {
   check_names(draft)
 
   has_leg_in = leg_ends(draft)
-  var search = Search {}
+  var walk = Walk {}
   for name, point in draft.points {
-    invariant search.path.is_empty()
-    invariant are_routes(draft, search.found)
+    invariant walk.path.is_empty()
+    invariant are_routes(draft, walk.found)
 
     // It has found just the routes from the entries that are done.
-    invariant every route in search.found { not _rest.has(route[0]) }
+    invariant every route in walk.found { not _rest.has(route[0]) }
     invariant every route: Route {
-      if is_route(draft, route) and not _rest.has(route[0]) { search.found.has(route) }
+      if is_route(draft, route) and not _rest.has(route[0]) { walk.found.has(route) }
     }
 
-    invariant has_visited(search.visited, search.path, search.found)
+    invariant has_visited(walk.visited, walk.path, walk.found)
 
     if has_leg_in.has(name) { continue }
     if point.legs_to.is_empty() { fail Flaw.unconnected(name) }
-    search.follow(draft, name)
+    walk.follow(draft, name)
   }
 
   for name, _ in draft.points {
-    if not search.visited.has(name) { fail Flaw.loops(name) }
+    if not walk.visited.has(name) { fail Flaw.loops(name) }
   }
 
-  proof routes_have_an_order(search.found)
-  search.found.sort()
-  search.found
+  proof routes_have_an_order(walk.found)
+  walk.found.sort()
+  walk.found
 }
 
 pub fn of_saved(draft: Draft) -> List<Route> {
@@ -182,11 +182,12 @@ fn leg_ends(draft: Draft) -> Set<Name> {
   ends
 }
 
-type Search { path: Route = [], visited: Set<Name> = Set(), found: List<Route> = [] }
+// A depth-first walk along a draft's legs.
+type Walk { path: Route = [], visited: Set<Name> = Set(), found: List<Route> = [] }
 
 // Every call leads to a route or a failure, so the limits on routes and points bound the work.
 // allow(may-not-terminate): each call adds a new point to the path, so it's at most 200 deep.
-fn Search.follow(edit self, draft: Draft, name: Name) {
+fn Walk.follow(edit self, draft: Draft, name: Name) {
   proved require is_path(draft, @path + [name]) and has_no_repeats(@path)
   proved require are_routes(draft, @found) and has_visited(@visited, @path, @found)
   proved require every route in @found { not (@path + [name]).is_prefix_of(route) }

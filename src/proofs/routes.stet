@@ -1,6 +1,6 @@
 part of routes
 
-// The search has visited the points on its path and on the routes that it has found, and no others.
+// The walk has visited the points on its path and on the routes that it has found, and no others.
 spec fn has_visited(visited: Set<Name>, path: [Name], found: [Route]) -> Bool {
   (every name in visited {
     path.has(name) or any route in found { route.has(name) }
