@@ -88,14 +88,6 @@ fn Subject.new(arrival: Int, revision: Int, take draft: Draft) -> Subject {
   Subject { arrival, revision, draft, routes: all }
 }
 
-// Returns none if there's no such route, or no such class.
-fn Subject.points_of(self, route: Int, class: Name) -> Route? {
-  claim result == routes.find(@draft, route, class)
-
-  if route < 1 or not @draft.classes.has(class) { return none }
-  @routes.get(route - 1)
-}
-
 fn approve(
   reviewer: Reviewer,
   edit tx: Tx,
@@ -127,8 +119,10 @@ fn approve(
   }
 
   saved = arrivals.find_revision_in(edit tx, arrival, revision).draft.value
+  if route < 1 or not saved.classes.has(class) { fail error.not_found() }
+
   subject = Subject(arrival, revision, saved)
-  points = error.found(subject.points_of(route, class))
+  points = error.found(subject.routes.get(route - 1))
   plan = descent.plan(subject.draft.course(points, class))
     else fail error.conflict("this class can't fly this route", code: "impossible_route")
 
@@ -214,10 +208,11 @@ data NewRow is Row {
 }
 
 fn Subject.row_for(self, approval: Approval, reviewer_id: Int) -> NewRow {
-  claim result.points == routes.find(@draft, approval.route, approval.class)
+  claim if routes.find(@draft, approval.route, approval.class) is some(points) {
+    result.points == points
+  }
 
-  points =
-    @points_of(approval.route, approval.class) else panic("only a draft's routes are approved")
+  points = @routes[approval.route - 1]
   NewRow { arrival_id: @arrival, revision: @revision, approval, points, reviewer_id }
 }
 
