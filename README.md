@@ -1,50 +1,90 @@
 # Arrival Altitude Windows
 
-An HTTP service on Postgres that carries altitude limits along branching arrival routes, to find
-those that an aircraft couldn't descend through in time. Designers save drafts. For each route and
-aircraft class, reviewers see either the usable window at every point, or the restrictions that clash
-and the smallest relaxation that would reconcile them. They can approve only what's flyable. A repair
-gives one set of changes that mends the whole arrival. It's for a training simulator. NOTES.md has
-the rules, and the choices made where the spec is silent.
+This HTTP service finds the arrival routes that an aircraft couldn't descend through in time. It's for
+an air traffic facility's training simulator, and it keeps its data in Postgres.
 
-## Running it
-Build it with `stet build`. It needs Postgres 14 or later, and creates its own tables.
+An *arrival* is a set of named points joined by legs, and its *routes* are the ways through them. A
+point may have a lowest altitude (its *floor*) and a highest (its *ceiling*), and each aircraft *class*
+can only lose so many feet a mile. A floor early on a route can therefore *clash* with a ceiling many
+miles later.
 
-    export ADMIN_TOKEN=$(openssl rand -hex 16)
-    DATABASE_URL=postgres://localhost/arrivals tmp/main &
+A designer saves a draft of an arrival, and each edit becomes a new *revision*. For each route and
+class, a reviewer sees either the altitudes that can be flown, or the restrictions that clash and the
+smallest change that would reconcile them. A reviewer can only approve a route that's flyable. An admin
+adds the accounts. NOTES.md has the rules that must always hold, and the finer ones that aren't here.
 
-To try it on a development database instead, start it with `kit/bin/with-database tmp/main &`. It
-listens on 127.0.0.1:8080, unless you set HOST or PORT. It keeps up to 16 connections to the database,
-or SQL_POOL, and opens one more while it replaces a token, so leave room for that.
+## Try it
+This example needs Stet, Postgres 14 or later, bash, curl and openssl. Run it in the project's folder.
+Each command's reply is shown below it, after `#>`, with some line breaks added.
 
-    api() { curl -s -H "Authorization: Bearer $1" "127.0.0.1:8080$2" "${@:3}"; echo; }
-    account() { api $ADMIN_TOKEN /accounts --json "{\"name\": \"$1\", \"role\": \"$2\"}" | cut -d'"' -f6; }
-    DEE=$(account Dee designer) RAY=$(account Ray reviewer) REV=/arrivals/1/revisions/1
+First build the server, start it on a new development database, and add a designer and a reviewer.
 
-    api $DEE /arrivals --json @examples/harbor.json
-    api $RAY "$REV/routes?verdict=impossible"
-    api $RAY $REV/routes/1/classes/jet
-    api $RAY $REV/routes/1/classes/jet/approval -X PUT        # refused
-    api $RAY $REV/routes/1/classes/turboprop/approval -X PUT
-    api $RAY $REV/approvals
-    api $DEE "$REV/repair?classes=jet&step_ft=300"
+```bash
+stet build
+export ADMIN_TOKEN=$(openssl rand -hex 16)
+DATA=$(mktemp -d) kit/bin/with-database tmp/main &
+curl -s -o /dev/null --retry 30 --retry-delay 1 --retry-connrefused 127.0.0.1:8080/healthz
 
-The report on route 1 for a jet is:
+api() { curl -s -H "Authorization: Bearer $1" "127.0.0.1:8080$2" "${@:3}"; echo; }
+account() { api $ADMIN_TOKEN /accounts --json "{\"name\": \"$1\", \"role\": \"$2\"}" | cut -d'"' -f6; }
+DEE=$(account Dee designer) RAY=$(account Ray reviewer)
+```
 
-    {"route": 1, "points": ["NORTH", "MERGE", "RW09"], "class": "jet", "verdict": "impossible",
-     "clashes": [{"kind": "too_steep", "lowest": {"point": "NORTH", "ft": 15000},
-                  "highest": {"point": "RW09", "ft": 4000}, "shortfall_ft": 500}],
-     "relaxation": {"total_ft": 500,
-                    "changes": [{"point": "RW09", "limit": "highest_ft", "from": 4000, "to": 4500}],
-                    "altitudes_ft": [15000, 9000, 4500]}}
+Dee saves Harbor One, which has two entries that join at MERGE and then divide for two runways.
 
-A clash is `too_steep` or `needs_climb`. A flyable route has `altitudes_ft` and `windows` instead.
+```bash
+api $DEE /arrivals --json @examples/harbor.json
+#> {"arrival":1,"revision":1,"route_count":4}
+```
 
-## Upgrading and going back
-A new build opens any earlier one's data. **The oldest build that you can go back to is the first with
-the migration `hard_limits`,** in src/database.stet. Once one with it has started on a database, every
-earlier build refuses to, including those that know hard limits. An earlier build that's already
-running keeps going, and doesn't take turns with newer ones' writes, so stop it before you upgrade.
+Ray looks for impossible routes, and reads the report on the one that he finds. A jet that crosses
+NORTH at 15,000 feet is still 500 feet too high at RW09.
+
+```bash
+api $RAY "/arrivals/1/revisions/1/routes?verdict=impossible"
+#> {"items":[{"route":1,"points":["NORTH","MERGE","RW09"],"class":"jet","verdict":"impossible"}]}
+
+api $RAY /arrivals/1/revisions/1/routes/1/classes/jet
+#> {"verdict":"impossible","route":1,"points":["NORTH","MERGE","RW09"],"class":"jet",
+#>  "clashes":[{"kind":"too_steep","lowest":{"point":"NORTH","ft":15000},
+#>              "highest":{"point":"RW09","ft":4000},"shortfall_ft":500}],
+#>  "relaxation":{"total_ft":500,
+#>                "changes":[{"point":"RW09","limit":"highest_ft","from":4000,"to":4500}],
+#>                "altitudes_ft":[15000,9000,4500]}}
+```
+
+He can't approve that route for a jet, but a turboprop can fly it.
+
+```bash
+api $RAY /arrivals/1/revisions/1/routes/1/classes/jet/approval -X PUT
+#> {"error":"this class can't fly this route","code":"impossible_route"}
+
+api $RAY /arrivals/1/revisions/1/routes/1/classes/turboprop/approval -X PUT -w '%{http_code}'
+#> 204
+```
+
+Dee asks for a repair, whose reply ends with a mended draft, and saves that draft as revision 2.
+
+```bash
+api $DEE /arrivals/1/revisions/1/repair | sed 's/.*"draft":/{"based_on":1,"draft":/' |
+  api $DEE /arrivals/1/revisions --json @-
+#> {"arrival":1,"revision":2,"route_count":4}
+```
+
+Ray copies his approval to the new revision. The last command stops the server.
+
+```bash
+api $RAY /arrivals/1/revisions/2/approvals/copy --json '{"from": 1}'
+#> {"copied":1,"already_approved":0,"not_copied":[]}
+
+kill $!
+```
+
+## Reports
+A report is about one route for one class. A flyable route's has `altitudes_ft`, which is one way to fly
+it, and `windows`, which has the usable altitudes at each point. An impossible route's has its
+`clashes`, and the smallest `relaxation` that would mend it. A clash is `too_steep` if its floor comes
+before its ceiling, and `needs_climb` if it comes after.
 
 ## Hard limits and repairs
 A point may have a `hard_lowest_ft`, the lowest that its `lowest_ft` may ever be moved to, and a
@@ -63,22 +103,21 @@ by default. It saves nothing, and has one of three verdicts:
 | `blocked` | Only `blocked`, which has each blocked pair's worst clash, with its `route` and `class` |
 
 ## Copying approvals
-A new revision starts with no approvals. To bring over those of an earlier one, a reviewer sends:
-
-    api $RAY /arrivals/1/revisions/2/approvals/copy --json '{"from": 1}'
-
-    {"copied": 1, "already_approved": 0, "not_copied": [{"route": 2, "class": "jet"}]}
+An approval stays with the revision that was reviewed, so a new revision starts with none. A reviewer
+can copy those of any earlier revision, as Ray did above.
 
 Each approval goes to the route with the same points in the same order, under its new number, for the
-class of the same name. It keeps its altitudes, and has the caller as its reviewer. An approval that's
-there already stands. One isn't copied if its route or its class is gone, **or if its altitudes no
-longer fly the route.** `not_copied` has those by their earlier numbers. If such a route is still
-flyable, a reviewer can approve it afresh, at new altitudes.
+class of the same name. It keeps its altitudes, and has the reviewer and the time of the copying. If
+that route and class are approved already, that approval stands, and counts as `already_approved`.
+
+An approval isn't copied if its route or its class is gone, **or if its altitudes no longer fly the
+route.** `not_copied` lists those by their earlier numbers, as in `[{"route": 2, "class": "jet"}]`, and
+gives no reasons. If such a route is still flyable, a reviewer can approve it afresh, at new altitudes.
 
 ## The API
 examples/harbor.json shows every field of a draft but the hard limits. Below, REV is
-`/arrivals/:id/revisions/:number`. A list takes `limit`, up to 100, and has a `next` to pass as
-`after` if there's more.
+`/arrivals/:id/revisions/:number`. A request sends its account's token in `Authorization: Bearer`. A list
+takes a `limit` of up to 100, and has a `next` to pass as `after` if there's more.
 
 Every request but the health check gets 400 for a query name that it doesn't take, with that name in
 `field`. Approving, withdrawing and replacing a token take no body, or `{}`, and get 400 for any other.
@@ -100,6 +139,23 @@ Every request but the health check gets 400 for a query name that it doesn't tak
 | `POST REV/approvals/copy` | Reviewer | Copies the approvals `from` an earlier revision. It's 400 for any other number |
 | `GET REV/approvals` | Any account | Lists the approved routes, with their altitudes |
 | `GET /healthz` | Anyone | Says whether the server is up. It doesn't check the database |
+
+## Running it on your own database
+The server needs Postgres 14 or later, and creates its own tables. ADMIN_TOKEN is the first admin's
+token, and has to be at least 16 bytes long.
+
+```sh
+ADMIN_TOKEN=… DATABASE_URL=postgres://localhost/arrivals tmp/main
+```
+
+It listens on 127.0.0.1:8080, unless you set HOST or PORT. It keeps up to 16 connections to the database,
+unless you set SQL_POOL. It opens one more while it replaces a token, so leave room for that.
+
+## Upgrading and going back
+A new build opens any earlier one's data. **The oldest build that you can go back to is the first with
+the migration `hard_limits`,** in src/database.stet. Once one with it has started on a database, every
+earlier build refuses to, including those that know hard limits. An earlier build that's already
+running keeps going, and doesn't take turns with newer ones' writes, so stop it before you upgrade.
 
 ## What's proved
 These hold for every draft, route and class, in the names and numbers that the designer entered,
@@ -143,10 +199,11 @@ whenever an answer is given. The end of this section says where the proofs stop.
   That it never changes or removes an approval is only tested.
 - **A report, a search or a repair** is worked out from the draft that was read for the URL's arrival and
   revision. A repair is for the query's step, and for just the classes that it lists.
-- **Every write checks its caller's token again** in its own transaction, before it saves anything.
-  Adding an account or a revision, and adding or withdrawing approvals, also check it afterward, once
-  they've asked for that token's lock. A replacement asks for the same lock before it changes a token.
-  That the check refuses a replaced token is only tested.
+- **Every write checks its caller's token twice** in its own transaction. The first check comes before
+  it saves anything. The second comes before it commits, once it has asked for that token's lock, and
+  nothing but a new token is saved after it. A replacement makes both checks, and asks for the lock of
+  the token that it's replacing, before it changes that. That the check refuses a replaced token is
+  only tested.
 - **A revision's approvals are only added or withdrawn after asking for that revision's lock,** and a
   copy asks to have it alone before it reads any. That the locks make writes take turns is only tested.
 
@@ -157,28 +214,36 @@ while it waits for other writes. A repair relies on a library to pair floors wit
 pairing is checked on every call, and that the check never fails is only tested.
 
 ## What the database checks
-On every write, it refuses to change or delete a revision, to change an approval, or to store a token
+On every write, the database refuses to change or delete a revision, to change an approval, or to store a token
 for account 1. It refuses a new approval unless the account is a reviewer's, the points are a whole
 route of that revision's stored draft, and the altitudes fly them for that class. It doesn't check the
 route's number.
 
 ## What's only tested
-- The SQL: which revision is read, and which approval is saved, listed or withdrawn. The tests use
+Tests check the following, and no proof does.
+
+- The SQL reads the right revision, and saves, lists and withdraws the right approval. The tests use
   four drafts that number their routes differently, and compare generated steps with a plain map.
-- That a valid copy isn't refused, the statuses of its refusals, the order of the approvals that it
-  reads, and a copy's reviewer and time.
-- That every flawed draft or hard limit is refused, and the place that the refusal names.
-- That a repair's draft is accepted when it's saved, and that a bad step is refused.
-- That every route refuses an unknown query name, and every write a body that it doesn't take. The
+- A valid copy isn't refused, and any other gets the right status. A copy reads the approvals in order,
+  and what it adds has the right reviewer and time.
+- Every flawed draft or hard limit is refused, and the refusal names the right place.
+- A repair's draft is accepted when it's saved, and a bad step is refused.
+- Every route refuses an unknown query name, and every write refuses a body that it doesn't take. The
   tests go by the server's own list of routes.
-- That a token is replaced at once while its owner is busy, and that a copy and another reviewer's
-  writes both succeed, with the right counts.
-- That earlier builds don't start, and that each field added to a draft has a migration to see to that.
-- That a revision from before hard limits still opens, with its reports and its approval.
-- Which of a flyable route's many lists of altitudes is given, which of several equally small
-  relaxations, and which route and class a blocked pair names if several have its shortfall.
-- Paging through approvals, roles, tokens, the replies' JSON, retries and simultaneous requests.
-- The largest drafts, which test/largest.py sends the built server. A repair takes about 1 s of one
-  core, and has to take under 5 s. Copying 20,000 approvals of 200 points takes 7 to 10 s, nearly all
-  in the database, whether or not another reviewer is working. The token of a reviewer who's approving
-  from 64 threads has to be replaced in under 5 s. The script needs `psql`, to add those approvals.
+- A token is replaced at once while its owner is busy.
+- A copy and another reviewer's writes both succeed, with the right counts.
+- Earlier builds don't start, and each field that's added to a draft has a migration to see to that.
+- A revision from before hard limits still opens, with its reports and its approval.
+- Where several answers would do, the expected one is given. That covers a flyable route's many lists of
+  altitudes, equally small relaxations, and the route and class that a blocked pair names if several
+  have its shortfall.
+- The lists of accounts, arrivals and approvals can be paged through. Each role and token admits just
+  whom it should, and the replies have the right JSON. Retries and simultaneous requests are handled
+  correctly.
+- The largest drafts get the right answers from the built server, in test/largest.py. A repair takes
+  about 1 s of one core, and has to take under 5 s. Copying 20,000 approvals of 200 points takes up to
+  some 10 s, nearly all in the database, whether or not another reviewer is working. The token of a
+  reviewer who's approving from 64 threads has to be replaced in under 5 s. The script needs `psql`, to
+  add those approvals.
+
+`stet prove --thorough` checks the proofs, and `stet test --thorough --scripts` runs all of the tests.
