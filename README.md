@@ -11,7 +11,9 @@ miles later.
 A designer saves a draft of an arrival, and each edit becomes a new *revision*. For each route and
 class, a reviewer sees either the altitudes that can be flown, or the restrictions that clash and the
 smallest change that would reconcile them. A reviewer can only approve a route that's flyable. An admin
-adds the accounts. NOTES.md has the rules that must always hold, and the finer ones that aren't here.
+adds the accounts, and every account can read every arrival.
+
+NOTES.md has the rules that must always hold, and the finer ones that aren't here.
 
 ## Try it
 This example needs Stet, Postgres 14 or later, bash, curl and openssl. Run it in the project's folder.
@@ -84,7 +86,9 @@ kill $!
 A report is about one route for one class. A flyable route's has `altitudes_ft`, which is one way to fly
 it, and `windows`, which has the usable altitudes at each point. An impossible route's has its
 `clashes`, and the smallest `relaxation` that would mend it. A clash is `too_steep` if its floor comes
-before its ceiling, and `needs_climb` if it comes after.
+before its ceiling, and `needs_climb` if it comes after, and the largest shortfall is listed first.
+A relaxation is only a suggestion, and if several are equally small, one is shown. It only loosens
+restrictions, so it can't make another route impossible.
 
 ## Hard limits and repairs
 A point may have a `hard_lowest_ft`, the lowest that its `lowest_ft` may ever be moved to, and a
@@ -94,7 +98,8 @@ shortfall. A report with such clashes has them as `blocked`, in place of `relaxa
 
 A repair makes every route flyable for the chosen `classes`, a comma-separated list that's all of
 them by default. It moves each restriction by whole steps of `step_ft`, which is 1 to 1,000, and 100
-by default. It saves nothing, and has one of three verdicts:
+by default. Of equally small repairs, it's the one that lowers the floors by the fewest feet. It saves
+nothing, and has one of three verdicts:
 
 | `verdict` | It has |
 |-|-|
@@ -108,7 +113,8 @@ can copy those of any earlier revision, as Ray did above.
 
 Each approval goes to the route with the same points in the same order, under its new number, for the
 class of the same name. It keeps its altitudes, and has the reviewer and the time of the copying. If
-that route and class are approved already, that approval stands, and counts as `already_approved`.
+that route and class are approved already, that approval stands, and the original counts as
+`already_approved` whether or not its altitudes would fly the route.
 
 An approval isn't copied if its route or its class is gone, **or if its altitudes no longer fly the
 route.** `not_copied` lists those by their earlier numbers, as in `[{"route": 2, "class": "jet"}]`, and
