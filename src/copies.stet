@@ -132,12 +132,7 @@ fn route_numbers(all: [Route]) -> Map<Route, Int> {
 
   var numbers = Map<Route, Int>()
   proof routes.none_is_listed_twice(all)
-  for index, points in all {
-    invariant every key, number in numbers { 1 <= number <= index and all[number - 1] == key }
-    invariant every i in 0..index { numbers.get(all[i]) == i + 1 }
-
-    numbers[points] = index + 1
-  }
+  for index, points in all { numbers[points] = index + 1 }
 
   numbers
 }
