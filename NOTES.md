@@ -36,7 +36,7 @@
 - A draft has 2 to 200 points, 1 to 20 classes and at most 1,000 routes, and a request at most 2 MB.
   Nothing limits the number of arrivals or revisions, since an admin chooses who may save them.
 - A point or a class is named by 1 to 32 ASCII letters, digits, hyphens or underscores. Case matters.
-  An arrival or an account is named by any 1 to 100 characters.
+  An arrival or an account is named by 1 to 100 characters.
 - A draft is refused if it has a loop, a point on no leg, a name that it doesn't define, an unknown
   field, or a point whose lowest altitude is above its highest. So is one with a hard limit that lacks
   its restriction, is tighter than it or is out of range. Impossible routes don't stop a save.

@@ -96,9 +96,9 @@ A point may have a `hard_lowest_ft`, the lowest that its `lowest_ft` may ever be
 clash is *blocked* if its two restrictions, each moved as far as is allowed, still don't make up its
 shortfall. A report with such clashes has them as `blocked`, in place of `relaxation`.
 
-A repair makes every route flyable for the chosen `classes`, a comma-separated list that's all of
-them by default. It moves each restriction by whole steps of `step_ft`, which is 1 to 1,000, and 100
-by default. Of equally small repairs, it's the one that lowers the floors by the fewest feet. It saves
+A repair makes every route flyable for the chosen `classes`, a comma-separated list that's all of them
+by default. It moves each restriction by whole steps of `step_ft`, which is 1 to 1,000, and 100 by
+default. Of equally small repairs, it's the one that lowers the floors by the fewest feet. It saves
 nothing, and has one of three verdicts:
 
 | `verdict` | It has |
@@ -220,10 +220,10 @@ while it waits for other writes. A repair relies on a library to pair floors wit
 pairing is checked on every call, and that the check never fails is only tested.
 
 ## What the database checks
-On every write, the database refuses to change or delete a revision, to change an approval, or to store a token
-for account 1. It refuses a new approval unless the account is a reviewer's, the points are a whole
-route of that revision's stored draft, and the altitudes fly them for that class. It doesn't check the
-route's number.
+On every write, the database refuses to change or delete a revision, to change an approval, or to
+store a token for account 1. It refuses a new approval unless the account is a reviewer's, the points
+are a whole route of that revision's stored draft, and the altitudes fly them for that class. It
+doesn't check the route's number.
 
 ## What's only tested
 Tests check the following, and no proof does.
